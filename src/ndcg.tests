@@ -1,0 +1,43 @@
+import ./helpers { query }
+
+// A query that a weight of 1 ranks in the order given.
+fn ranked(grades: [u8]) -> Query {
+  query("q", List.filled_by(grades.size, i => (grades[i], List.filled(1, F64(-i)))))
+}
+
+fn ndcg_of(grades: [u8], cutoff: Cutoff) -> F64 {
+  F64(points([1.0], ranked(grades), cutoff)) / F64(full_points)
+}
+
+test "the textbook example has the textbook answer" {
+  expect ndcg_of([3, 2, 3, 0, 1, 2], 6).to_fixed(3) == "0.961"
+
+  // Two more graded candidates fall outside the cutoff, but still raise the ideal.
+  expect ndcg_of([3, 2, 3, 0, 1, 2, 3, 2], 6).to_fixed(3) == "0.785"
+}
+
+test "a perfect order gets full points, and one with nothing relevant on top gets none" {
+  expect points([1.0], ranked([255, 7, 7, 0]), each(1, 3, Int.max_value())) == full_points
+  expect points([1.0], ranked([0, 0, 3]), 2) == 0
+}
+
+test "a tie earns nothing from the order that the candidates came in" {
+  expect top([0.0], ranked([2, 1, 0]), 10) == [2, 1, 0]
+  expect top([0.0], ranked([0, 1, 2]), 10) == [0, 1, 2]
+}
+
+test "a score is the weighted sum of the values" {
+  expect score([2.0, -0.5, 0.0], [3.0, 4.0, 9.0]) == 4.0
+}
+
+fn plain_dcg(grades: [u8], cutoff: Cutoff) -> F64 {
+  var total = 0.0
+  for i, grade in grades.first_items(cutoff) { total += F64(grade) / F64(i + 2).log2() }
+  total
+}
+
+test "points agree with the formula for NDCG" (grades: List<u8>, cutoff: Cutoff) {
+  if not ranked(grades).is_informative() { return }
+  expected = plain_dcg(grades, cutoff) / plain_dcg(grades.sorted().reversed(), cutoff)
+  expect (ndcg_of(grades, cutoff) - expected).abs() < 1e-8
+}
