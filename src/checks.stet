@@ -1,0 +1,65 @@
+// Refuses input that can't be tuned on, and says where the trouble is.
+import ./queries { Query }
+import ./signals { Signal, is_in_range, max_magnitude }
+
+// Where a candidate is in the input. Its position in the query counts from 0.
+pub data Place { query: Text, position: Int }
+
+pub type Problem =
+  | duplicate_signal(Text)
+  | start_out_of_range(Text)
+  | start_has_wrong_sign(Text)
+  | duplicate_query(Text)
+  | wrong_value_count(Place)
+  | value_out_of_range(Place, Text)
+
+pub Problem is Shown {
+  fn text(self) -> Text {
+    range = "a number between -{max_magnitude} and {max_magnitude}"
+    match self {
+      :duplicate_signal(name) => "two signals are named {name}"
+      :start_out_of_range(name) => "the starting weight of {name} isn't {range}"
+      :start_has_wrong_sign(name) => "the starting weight of {name} breaks its sign limit"
+      :duplicate_query(id) => "two queries have the id {id}: put all of its candidates in one"
+      :wrong_value_count(place) => "{describe(place)} doesn't have one value for each signal"
+      :value_out_of_range(place, name) => "the value of {name} for {describe(place)} isn't {range}"
+    }
+  }
+}
+
+fn describe(place: Place) -> Text { "candidate {place.position} of query {place.query}" }
+
+pub fn check_signals(signals: [Signal]) fails Problem {
+  claim if succeeds {
+    every signal in signals { signal.allows(signal.start) }
+  }
+
+  var names = Set<Text>()
+  for signal in signals {
+    if names.has(signal.name) { fail :duplicate_signal(signal.name) }
+    names.add(signal.name)
+    if not is_in_range(signal.start) { fail :start_out_of_range(signal.name) }
+
+    // Flipping or zeroing the weight could leave the result worse than the start that was given.
+    if not signal.allows(signal.start) { fail :start_has_wrong_sign(signal.name) }
+  }
+}
+
+pub fn check_queries(queries: [Query], signal_names: [Text]) fails Problem {
+  var ids = Set<Text>()
+  for query in queries {
+    // The two parts would each be ranked alone, and count as two queries.
+    if ids.has(query.id) { fail :duplicate_query(query.id) }
+    ids.add(query.id)
+
+    for position, candidate in query.candidates {
+      if candidate.values.size != signal_names.size {
+        fail :wrong_value_count(Place { query: query.id, position })
+      }
+
+      if candidate.values.find_where(value => not is_in_range(value)) is some(i) {
+        fail :value_out_of_range(Place { query: query.id, position }, signal_names[i])
+      }
+    }
+  }
+}
