@@ -9,3 +9,21 @@ pub fn query(id: Str, rows: [(u8, List<F64>)]) -> Query {
 
   Query { id, candidates }
 }
+
+// Generated examples have three signals with few values, so that ties and shared crossings are
+// common.
+pub type SmallValue = Int where -3 <= it <= 3
+pub type SmallGrade = u8 where it <= 3
+pub type SmallCutoff = Int where 1 <= it <= 6
+pub data SmallRow { grade: SmallGrade, values: [SmallValue; 3] }
+pub type SmallRows = List<SmallRow> where it.size <= 8
+pub type SmallTable = List<SmallRows> where it.size <= 6
+
+pub fn floats(values: [SmallValue; 3]) -> List<F64> { values.map(value => F64(value)) }
+
+// The queries are named q0, q1 and so on.
+pub fn queries_of(small: [SmallRows]) -> List<Query> {
+  List.filled_by(small.size, i => {
+    query("q{i}", small[i].map(row => (u8(row.grade), floats(row.values))))
+  })
+}

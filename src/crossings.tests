@@ -1,0 +1,53 @@
+import ./helpers { SmallCutoff, SmallRows, SmallValue, floats, queries_of, query }
+
+const full = ndcg.full_points
+
+test "the quality changes where two candidates trade places" {
+  // The scores are 3 and 2 * weight.
+  pair = query("q", [(0, [3.0, 0.0]), (1, [0.0, 2.0])])
+  expect profile([1.0, 9.0], 1, :up, pair, 1)
+    == Profile { first_points: 0, changes: [Change { at: 1.5, points: full }] }
+  expect profile([1.0, 9.0], 1, :down, pair, 1) == Profile { first_points: 0, changes: [] }
+}
+
+test "trades between equal grades or below the cutoff aren't changes" {
+  equals = query("q", [(1, [3.0, 1.0]), (1, [2.0, 2.0]), (0, [0.0, 0.0])])
+  expect profile([1.0, 0.0], 1, :up, equals, 10) == Profile { first_points: full, changes: [] }
+
+  below = query("q", [(2, [9.0, 9.0]), (0, [3.0, 0.0]), (1, [0.0, 2.0])])
+  expect profile([1.0, 0.0], 1, :up, below, 1) == Profile { first_points: full, changes: [] }
+}
+
+test "rounding makes no crossing near zero or far away" {
+  same_base = query("q", [(1, [0.1, 0.2, 0.0]), (0, [0.3, 0.0, 1.0])])
+  expect profile([1.0, 1.0, 0.0], 2, :up, same_base, 1).changes
+    == [Change { at: 0.0, points: -full }]
+
+  same_slope = query("q", [(0, [1.0, 0.3]), (1, [0.0, 0.1 + 0.2])])
+  expect profile([1.0, 0.0], 1, :up, same_slope, 1).changes.is_empty()
+}
+
+type SignalIndex = Int where 0 <= it < 3
+
+test "the profile gives the quality that ranking afresh does" (
+  rows: SmallRows,
+  start: [SmallValue; 3],
+  signal: SignalIndex,
+  direction: Direction,
+  cutoff: SmallCutoff,
+) {
+  example = queries_of([rows])[0]
+  if not example.is_informative() { return }
+  var weights = floats(start)
+  found = profile(weights, signal, direction, example, cutoff)
+
+  // Lines cross at fractions up to 36 whose denominators are at most 6. These distances are exact,
+  // and there's one between each two of those fractions.
+  for odd in 1..37 * 64 by 2 {
+    distance = F64(odd) / 64.0
+    weights[signal] = direction.sign * distance
+    passed = found.changes.filter(change => change.at < distance)
+    expect found.first_points + passed.sum(change => change.points)
+      == ndcg.points(weights, example, cutoff)
+  }
+}
