@@ -1,0 +1,103 @@
+import ./helpers { SmallCutoff, SmallTable, SmallValue, floats, queries_of, query }
+
+const full = ndcg.full_points
+
+// With the first weight at 1, this query is right when the second is above `at`.
+fn wants_above(at: F64) -> Query { query("above {at}", [(0, [at, 0.0]), (1, [0.0, 1.0])]) }
+
+fn wants_below(at: F64) -> Query { query("below {at}", [(1, [at, 0.0]), (0, [0.0, 1.0])]) }
+
+fn search(queries: [Query], limit: Limit = :free, digits: Digits = 3, from: F64 = 0.0) -> Proposal {
+  best_weight([1.0, from], 1, limit, queries, 1, digits)
+}
+
+test "it finds the one interval that suits every query" {
+  expect search([wants_above(0.31), wants_below(0.47)])
+    == Proposal { weight: 0.4, points: 2 * full }
+  expect search([wants_above(-7e-6), wants_below(-6e-6)]).weight == -6.5e-6
+}
+
+test "past the last crossing, the weight stays near it" {
+  expect search([wants_above(0.002)]).weight == 0.005
+  expect search([wants_above(0.0)]).weight == 1.0
+}
+
+test "a sign limit hides the better side" {
+  expect search([wants_below(-2.0)], :helpful) == Proposal { weight: 0.0, points: 0 }
+  expect search([wants_above(2.0)], :harmful) == Proposal { weight: 0.0, points: 0 }
+}
+
+test "a narrow interval is only used if enough digits are allowed" {
+  narrow = [wants_above(1.2341), wants_below(1.2349)]
+  expect search(narrow, digits: 5) == Proposal { weight: 1.2345, points: 2 * full }
+  expect search(narrow, digits: 4).points == full
+}
+
+test "of equally good intervals it takes zero, or else the nearest" {
+  expect search([wants_below(5.0)], from: 9.0).weight == 0.0
+
+  twins = [wants_above(1.0), wants_below(3.0), wants_above(7.0), wants_below(9.0)]
+  expect search(twins, from: 4.0).weight == 2.0
+  expect search(twins, from: 6.0).weight == 8.0
+}
+
+test "crossings that only rounding sets apart have no interval between them" {
+  expect search([wants_above(0.3 - 1e-15), wants_below(0.3 + 1e-15)], digits: 15).points == full
+}
+
+test "no weight is large enough to make a score overflow" {
+  far = query("far", [(0, [1e100, 0.0]), (1, [0.0, each(1e-3, 1e-300)])])
+  expect search([far]) == Proposal { weight: 0.0, points: 0 }
+}
+
+// A model that shares nothing with the search. Its scores are exact, as its weights are integers.
+fn model_ndcg(small: SmallTable, weights: [Int], cutoff: Int) -> F64 {
+  var total = 0.0
+  for rows in small {
+    if rows.all(row => row.grade == rows[0].grade) { continue }
+    ranked = rows.sorted_by(row => {
+      score = weights[0] * row.values[0] + weights[1] * row.values[1] + weights[2] * row.values[2]
+      (-score, Int(row.grade))
+    })
+
+    ideal = rows.sorted_by(row => -Int(row.grade))
+    var gain = 0.0, ideal_gain = 0.0
+    for i in 0..min(cutoff, rows.size) {
+      gain += F64(ranked[i].grade) / F64(i + 2).log2()
+      ideal_gain += F64(ideal[i].grade) / F64(i + 2).log2()
+    }
+
+    total += gain / ideal_gain
+  }
+
+  total
+}
+
+type SignalIndex = Int where 0 <= it < 3
+
+test "no weight that the limit allows beats the proposal" (
+  small: SmallTable,
+  start: [SmallValue; 3],
+  signal: SignalIndex,
+  limit: Limit,
+  cutoff: SmallCutoff,
+) {
+  if limit == :frozen { return }
+  examples = queries_of(small).filter(example => example.is_informative())
+  var weights = floats(start)
+  proposal = best_weight(weights, signal, limit, examples, cutoff, 6)
+
+  // Lines cross at multiples of 1/60, up to 36. So these 120ths are every crossing, and a point
+  // between each two.
+  var scaled = start.map(weight => weight * 120), best = 0.0
+  low = if limit == :helpful { 0 } else { -37 * 120 }
+  high = if limit == :harmful { 0 } else { 37 * 120 }
+  for weight in low..=high {
+    scaled[signal] = weight
+    best = max(best, model_ndcg(small, scaled, cutoff))
+  }
+
+  expect (F64(proposal.points) / F64(full) - best).abs() < 1e-7
+  weights[signal] = proposal.weight
+  expect ndcg.total_points(weights, examples, cutoff) == proposal.points
+}
