@@ -1,5 +1,6 @@
 // Examples for the tests of every module.
 import ./queries { Candidate, Query }
+import ./signals { Limit, Signal }
 
 // Each row is a grade and the signals' values. The candidates are named c0, c1 and so on.
 pub fn query(id: Str, rows: [(u8, List<F64>)]) -> Query {
@@ -25,5 +26,21 @@ pub fn floats(values: [SmallValue; 3]) -> List<F64> { values.map(value => F64(va
 pub fn queries_of(small: [SmallRows]) -> List<Query> {
   List.filled_by(small.size, i => {
     query("q{i}", small[i].map(row => (u8(row.grade), floats(row.values))))
+  })
+}
+
+pub data SmallSignal { start: SmallValue, limit: Limit }
+
+// The signals are named s0, s1 and s2. A start takes the sign that its limit asks for.
+pub fn signals_of(small: [SmallSignal; 3]) -> List<Signal> {
+  List.filled_by(3, i => {
+    start = match small[i].limit {
+      :helpful => small[i].start.abs()
+      :harmful => -small[i].start.abs()
+      :free | :frozen => small[i].start
+    }
+
+    // Tenths aren't exact, so sums of them bring rounding in.
+    Signal { name: "s{i}", start: F64(start) / 10.0, limit: small[i].limit }
   })
 }

@@ -10,6 +10,9 @@ pub type Cutoff = Int where it >= 1
 // added in. A perfect ranking gets this many.
 pub const full_points = 1_000_000_000
 
+// NDCG as callers see it, from 0 to 1. One unit is one point.
+pub type Quality = Decimal(9)
+
 // What a grade of 1 earns in first place.
 const first_place_discount = 1e9
 
@@ -83,4 +86,10 @@ pub fn points_of_each(weights: [F64], queries: [Query], cutoff: Cutoff) -> List<
 
 pub fn total_points(weights: [F64], queries: [Query], cutoff: Cutoff) -> Int {
   points_of_each(weights, queries, cutoff).sum()
+}
+
+pub fn mean(total: Int, query_count: Int) -> Quality {
+  require query_count > 0
+
+  Quality.units(total / query_count)
 }

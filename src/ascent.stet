@@ -1,0 +1,65 @@
+// Coordinate ascent: moves one weight at a time for as long as that helps.
+import ./line_search
+import ./ndcg { Quality }
+import ./options { Options }
+import ./queries { Query }
+import ./signals { Signal }
+
+// One move of one weight, and the mean training quality after it. Rounds count from 1.
+pub data Step { round: Int, signal: Text, from: F64, to: F64, quality: Quality }
+
+// It has converged if its last round moved no weight.
+pub data Ascent { weights: List<F64>, steps: List<Step>, converged: Bool }
+
+pub fn starts(signals: [Signal]) -> List<F64> { signals.map(signal => signal.start) }
+
+// What the limits promise, in the spec's words.
+pub spec fn keeps_limits(signals: [Signal], weights: [F64]) -> Bool {
+  weights.size == signals.size and every i, signal in signals {
+    (if signal.limit == :helpful { weights[i] >= 0.0 })
+      and (if signal.limit == :harmful { weights[i] <= 0.0 })
+      and (if signal.limit == :frozen { identical(weights[i], signal.start) })
+  }
+}
+
+pub fn ascend(signals: [Signal], training: [Query], options: Options) -> Ascent {
+  require not training.is_empty(), signals.all(signal => signal.allows(signal.start))
+
+  claim keeps_limits(signals, result.weights)
+  claim ndcg.total_points(result.weights, training, options.cutoff)
+    >= ndcg.total_points(starts(signals), training, options.cutoff)
+
+  var weights = starts(signals), steps = List<Step>()
+  var points = ndcg.total_points(weights, training, options.cutoff)
+  for round in 0..options.max_rounds {
+    steps_before = steps.size
+    for i, signal in signals {
+      if signal.limit == :frozen { continue }
+      proposal =
+        line_search.best_weight(weights, i, signal.limit, training, options.cutoff, options.digits)
+
+      // The search adds scores up in another order, and so may round them differently. Only the
+      // ranking that the weights really give decides.
+      var trial = copy weights
+      trial[i] = proposal.weight
+      trial_points = ndcg.total_points(trial, training, options.cutoff)
+      if trial_points - points <= options.min_gain.units * training.size { continue }
+
+      quality = ndcg.mean(trial_points, training.size)
+      steps.push(Step {
+        round: round + 1,
+        signal: signal.name,
+        from: weights[i],
+        to: trial[i],
+        quality,
+      })
+
+      weights = trial
+      points = trial_points
+    }
+
+    if steps.size == steps_before { return Ascent { weights, steps, converged: true } }
+  }
+
+  Ascent { weights, steps, converged: false }
+}

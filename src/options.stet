@@ -1,0 +1,15 @@
+import ./ndcg { Cutoff, Quality }
+import ./readable { Digits }
+
+pub type Gain = Quality where 0 <= it <= 1
+
+pub data Options {
+  // How many of the top places count toward a query's quality.
+  cutoff: Cutoff = 10,
+  // The most significant digits that a weight is given when it moves.
+  digits: Digits = 3,
+  // A weight only moves if the mean training quality rises by more than this.
+  min_gain: Gain = 0.0001,
+  // A round tries each weight once. Tuning stops sooner if a round moves none.
+  max_rounds: Size = 25,
+}
