@@ -12,6 +12,8 @@ pub type Problem =
   | duplicate_query(Text)
   | wrong_value_count(Place)
   | value_out_of_range(Place, Text)
+  | unknown_query(Text)
+  | too_few_queries
 
 pub Problem is Shown {
   fn text(self) -> Text {
@@ -23,6 +25,8 @@ pub Problem is Shown {
       :duplicate_query(id) => "two queries have the id {id}: put all of its candidates in one"
       :wrong_value_count(place) => "{describe(place)} doesn't have one value for each signal"
       :value_out_of_range(place, name) => "the value of {name} for {describe(place)} isn't {range}"
+      :unknown_query(id) => "query {id} is to be held out, but no query has that id"
+      :too_few_queries => "there are too few queries whose candidates differ in grade"
     }
   }
 }

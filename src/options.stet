@@ -1,9 +1,14 @@
+import ./holdout { Holdout }
 import ./ndcg { Cutoff, Quality }
 import ./readable { Digits }
 
 pub type Gain = Quality where 0 <= it <= 1
 
 pub data Options {
+  // Which queries are kept out of training, to evaluate on.
+  holdout: Holdout = :percent(20),
+  // Another seed draws other queries for a percentage.
+  seed: u64 = 0,
   // How many of the top places count toward a query's quality.
   cutoff: Cutoff = 10,
   // The most significant digits that a weight is given when it moves.

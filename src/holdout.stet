@@ -1,0 +1,59 @@
+// Divides the queries, each one whole, between training and evaluation.
+import siphash
+import ./checks { Problem }
+import ./queries { Query }
+
+pub type Percent = Int where 0 <= it < 100
+
+pub type Holdout =
+  // About this share of the queries. Any share above 0 leaves at least one query on each side.
+  | percent(Percent)
+  // The queries with these ids.
+  | named(List<Text>)
+
+pub data Split { training: List<Query>, held_out: List<Query> }
+
+// Queries that aren't informative go on neither side.
+pub fn split(queries: [Query], holdout: Holdout, seed: u64) -> Split fails Problem {
+  claim if succeeds { not result.training.is_empty() }
+  claim if succeeds {
+    every trained in result.training {
+      every held in result.held_out { trained.id != held.id }
+    }
+  }
+
+  held_ids = match holdout {
+    :percent(percent) => drawn_ids(queries, percent, seed)
+    :named(ids) => named_ids(queries, ids)
+  }
+
+  training = queries.filter(query => query.is_informative() and not held_ids.has(query.id))
+  held_out = queries.filter(query => query.is_informative() and held_ids.has(query.id))
+  if training.is_empty() { fail :too_few_queries }
+  Split { training, held_out }
+}
+
+// The draw goes by a hash of each id and not by position. So it's the same in any order, and as the
+// examples grow, few queries that were once trained on come to be evaluated on.
+fn drawn_ids(queries: [Query], percent: Percent, seed: u64) -> Set<Text> {
+  if percent == 0 { return Set() }
+  var key = [u8(0); 16]
+  key[..8].copy_from(seed.le_bytes())
+
+  var tickets = List<(u64, Text)>()
+  for query in queries {
+    if query.is_informative() { tickets.push((siphash.siphash(key, query.id), query.id)) }
+  }
+
+  tickets.sort()
+  count = max(1, min((tickets.size * percent + 50) / 100, tickets.size - 1))
+  Set.of(tickets.first_items(count).map(ticket => ticket.1))
+}
+
+fn named_ids(queries: [Query], ids: [Text]) -> Set<Text> fails Problem {
+  known = Set.of(queries.map(query => query.id))
+
+  // A misspelled id would leave the query that was meant in training.
+  if ids.first_where(id => not known.has(id)) is some(id) { fail :unknown_query(id) }
+  Set.of(ids)
+}
