@@ -1,10 +1,78 @@
-// Tunes the weights of a linear scoring formula from graded examples.
+// Tunes the weights of a linear scoring formula from graded examples, by coordinate ascent.
+//
+// Declare each Signal, give each Query its graded candidates, and call `tune`.
 
 pub module
 
+import ./src/ascent
+import ./src/checks
+import ./src/formula
+import ./src/holdout
 import ./src/ndcg
+import ./src/options
 import ./src/queries
+import ./src/readable
+import ./src/report
+import ./src/results { Comparison }
+import ./src/signals
 
-pub type Candidate = queries.Candidate
+// What goes in.
+pub type Signal = signals.Signal
+pub type Limit = signals.Limit
 pub type Query = queries.Query
+pub type Candidate = queries.Candidate
+pub type Options = options.Options
+pub type Holdout = holdout.Holdout
+pub type Percent = holdout.Percent
 pub type Cutoff = ndcg.Cutoff
+pub type Digits = readable.Digits
+pub type Gain = options.Gain
+
+// What comes out.
+pub type Report = report.Report
+pub type Formula = formula.Formula
+pub type Quality = ndcg.Quality
+pub type Results = results.Results
+pub type Outcome = results.Outcome
+pub type Setback = results.Setback
+pub type Side = results.Side
+pub type Step = ascent.Step
+pub type Problem = checks.Problem
+pub type Place = checks.Place
+
+// Holds some queries out, tunes the weights on the rest, and reports how every query fared. The
+// same arguments always give the same report.
+pub fn tune(signals: [Signal], queries: [Query], options: Options = Options {}) -> Report
+    fails Problem {
+  names = signals.map(signal => signal.name)
+  checks.check_signals(signals)
+  checks.check_queries(queries, names)
+  sides = holdout.split(queries, options.holdout, options.seed)
+  tuned = ascent.ascend(signals, sides.training, options)
+
+  comparison = Comparison {
+    start: ascent.starts(signals),
+    tuned: tuned.weights,
+    cutoff: options.cutoff,
+  }
+
+  training = comparison.results(sides.training)
+  held_out = if sides.held_out.is_empty() { none } else { comparison.results(sides.held_out) }
+  var suffered = comparison.setbacks(:training, sides.training, training.outcomes)
+  if held_out is some(held) {
+    suffered.append(comparison.setbacks(:held_out, sides.held_out, held.outcomes))
+  }
+
+  suffered.sort_by_int(setback => (setback.after - setback.before).units)
+
+  Report {
+    start: Formula { names, weights: comparison.start },
+    formula: Formula { names, weights: tuned.weights },
+    training,
+    held_out,
+    suffered,
+    skipped: queries.filter_map(query => if query.is_informative() { none } else { query.id }),
+    steps: tuned.steps,
+    converged: tuned.converged,
+  }
+}

@@ -43,8 +43,6 @@ pub fn top(weights: [F64], query: Query, cutoff: Cutoff) -> List<Int> {
 pub type Yardstick { discounts: List<Int>, ideal_gain: Int }
 
 pub fn Yardstick.new(query: Query, cutoff: Cutoff) -> Yardstick {
-  require query.is_informative()
-
   discounts = List.filled_by(min(cutoff, query.candidates.size), discount)
   var grades = query.candidates.map(candidate => candidate.grade)
   grades.sort()
@@ -66,6 +64,8 @@ pub fn Yardstick.gain(self, grade: u8, place: Int) -> Int {
 
 // The points of a ranking whose candidates earn `gain` between them.
 pub fn Yardstick.points(self, gain: Int) -> Int {
+  // If every grade is 0, no ranking could be better.
+  if @ideal_gain == 0 { return full_points }
   share = F64(gain) / F64(@ideal_gain)
   (share * F64(full_points)).round().to_int() else panic("the ideal gain is positive")
 }

@@ -21,6 +21,11 @@ test "a perfect order gets full points, and one with nothing relevant on top get
   expect points([1.0], ranked([0, 0, 3]), 2) == 0
 }
 
+test "any order is perfect if the grades don't differ" {
+  expect points([1.0], ranked([]), 10) == full_points
+  expect points([1.0], ranked(List.filled(3, each(u8(0), u8(2)))), 10) == full_points
+}
+
 test "a tie earns nothing from the order that the candidates came in" {
   expect top([0.0], ranked([2, 1, 0]), 10) == [2, 1, 0]
   expect top([0.0], ranked([0, 1, 2]), 10) == [0, 1, 2]

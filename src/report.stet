@@ -1,0 +1,91 @@
+import unicode
+import ./ascent { Step }
+import ./formula { Formula }
+import ./ndcg { Quality }
+import ./queries { Candidate }
+import ./results { Results, Setback, Side }
+
+pub data Report {
+  start: Formula,
+  formula: Formula,
+  training: Results,
+  // This is none if no query was held out.
+  held_out: Results?,
+  // Every query that got worse, on either side, with the largest loss first.
+  suffered: List<Setback>,
+  // The ids of the queries that were left out because their candidates don't differ in grade.
+  skipped: List<Text>,
+  steps: List<Step>,
+  // This is false if tuning stopped because it ran out of rounds.
+  converged: Bool,
+}
+
+// A page for a person to read. It lists every query that got worse.
+pub Report is Shown {
+  fn text(self) -> Text {
+    var sections: List<Text> = ["score = {@formula}", @weights_table(), @quality_table()]
+    if not @converged {
+      sections.push("Tuning ran out of rounds, so more of them might help.")
+    }
+
+    if not @skipped.is_empty() {
+      sections.push(
+        "Skipped {@skipped.size.with_noun("query", "queries")} whose candidates don't differ in grade."
+      )
+    }
+
+    sections.push(if @suffered.is_empty() { "No query got worse." } else { @suffered_table() })
+    sections.map(section => section.trim_end()).join("\n\n")
+  }
+}
+
+fn Report.weights_table(self) -> Text {
+  var rows: List<List<Text>> = [["signal", "start", "tuned"]]
+  for i, name in @formula.names {
+    rows.push([name, "{@start.weights[i]}", "{@formula.weights[i]}"])
+  }
+
+  unicode.format_table(rows, [:left, :right, :right])
+}
+
+fn Report.quality_table(self) -> Text {
+  var rows: List<List<Text>> = [["NDCG", "queries", "before", "after", "better", "worse"]]
+  rows.push(quality_row(:training, @training))
+  if @held_out is some(held) { rows.push(quality_row(:held_out, held)) }
+  unicode.format_table(rows, [:left, :right, :right, :right, :right, :right])
+}
+
+fn quality_row(side: Side, results: Results) -> List<Text> {
+  [
+    side.title,
+    "{results.outcomes.size}",
+    short(results.before),
+    short(results.after),
+    "{results.outcomes.count(outcome => outcome.after > outcome.before)}",
+    "{results.outcomes.count(outcome => outcome.after < outcome.before)}",
+  ]
+}
+
+fn Report.suffered_table(self) -> Text {
+  var rows: List<List<Text>> = [
+    ["got worse", "side", "before", "after", "top grades before", "top grades after"],
+  ]
+  for setback in @suffered {
+    rows.push([
+      setback.query,
+      setback.side.title,
+      short(setback.before),
+      short(setback.after),
+      grades(setback.top_before),
+      grades(setback.top_after),
+    ])
+  }
+
+  unicode.format_table(rows, [:left, :left, :right, :right])
+}
+
+fn short(quality: Quality) -> Text { F64(quality).to_fixed(4) }
+
+fn grades(candidates: [Candidate]) -> Text {
+  candidates.map(candidate => "{candidate.grade}").join(" ")
+}
