@@ -44,6 +44,30 @@ pub type Place = checks.Place
 // same arguments always give the same report.
 pub fn tune(signals: [Signal], queries: [Query], options: Options = Options {}) -> Report
     fails Problem {
+  // The limits are kept.
+  claim if succeeds { ascent.keeps_limits(signals, result.formula.weights) }
+
+  // Training quality doesn't fall, either as it's reported or when it's measured afresh.
+  claim if succeeds { result.training.after >= result.training.before }
+  claim if succeeds and holdout.split(queries, options.holdout, options.seed) returns divided {
+    ndcg.total_points(result.formula.weights, divided.training, options.cutoff)
+      >= ndcg.total_points(ascent.starts(signals), divided.training, options.cutoff)
+  }
+
+  // No query is on both sides, and the weights come from the training side alone.
+  claim if succeeds and result.held_out is some(evaluation) {
+    every trained in result.training.outcomes {
+      every evaluated in evaluation.outcomes { trained.query != evaluated.query }
+    }
+  }
+
+  claim if succeeds and holdout.split(queries, options.holdout, options.seed) returns divided {
+    identical(result.formula.weights, ascent.ascend(signals, divided.training, options).weights)
+  }
+
+  // The queries that suffered are exactly those whose quality fell.
+  claim if succeeds { result.lists_exactly_its_losses() }
+
   names = signals.map(signal => signal.name)
   checks.check_signals(signals)
   checks.check_queries(queries, names)

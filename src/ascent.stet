@@ -31,9 +31,18 @@ pub fn ascend(signals: [Signal], training: [Query], options: Options) -> Ascent 
 
   var weights = starts(signals), steps = List<Step>()
   var points = ndcg.total_points(weights, training, options.cutoff)
+  spec start_points = points
   for round in 0..options.max_rounds {
+    invariant keeps_limits(signals, weights)
+    invariant points == ndcg.total_points(weights, training, options.cutoff)
+      and points >= start_points
+
     steps_before = steps.size
     for i, signal in signals {
+      invariant keeps_limits(signals, weights)
+      invariant points == ndcg.total_points(weights, training, options.cutoff)
+        and points >= start_points
+
       if signal.limit == :frozen { continue }
       proposal =
         line_search.best_weight(weights, i, signal.limit, training, options.cutoff, options.digits)

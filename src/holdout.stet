@@ -13,12 +13,25 @@ pub type Holdout =
 
 pub data Split { training: List<Query>, held_out: List<Query> }
 
+// The query is there whole, with every one of its candidates.
+pub spec fn is_among(query: Query, side: [Query]) -> Bool {
+  any each in side { identical(each, query) }
+}
+
 // Queries that aren't informative go on neither side.
 pub fn split(queries: [Query], holdout: Holdout, seed: u64) -> Split fails Problem {
   claim if succeeds { not result.training.is_empty() }
   claim if succeeds {
     every trained in result.training {
       every held in result.held_out { trained.id != held.id }
+    }
+  }
+
+  claim if succeeds {
+    every query in queries {
+      if query.is_informative() {
+        is_among(query, result.training) or is_among(query, result.held_out)
+      }
     }
   }
 

@@ -3,7 +3,7 @@ import ./ascent { Step }
 import ./formula { Formula }
 import ./ndcg { Quality }
 import ./queries { Candidate }
-import ./results { Results, Setback, Side }
+import ./results { Results, Setback, Side, is_a_loss_in, lists_all_losses }
 
 pub data Report {
   start: Formula,
@@ -18,6 +18,15 @@ pub data Report {
   steps: List<Step>,
   // This is false if tuning stopped because it ran out of rounds.
   converged: Bool,
+}
+
+pub spec fn Report.lists_exactly_its_losses(self) -> Bool {
+  held = if @held_out is some(evaluation) { evaluation.outcomes } else { [] }
+  lists_all_losses(@suffered, :training, @training.outcomes)
+    and lists_all_losses(@suffered, :held_out, held)
+    and every setback in @suffered {
+      is_a_loss_in(setback, if setback.side == :training { @training.outcomes } else { held })
+    }
 }
 
 // A page for a person to read. It lists every query that got worse.

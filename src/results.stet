@@ -23,16 +23,37 @@ pub data Setback {
   top_after: List<Candidate>,
 }
 
+spec fn Setback.tells_of(self, outcome: Outcome) -> Bool {
+  @query == outcome.query and @before == outcome.before and @after == outcome.after
+}
+
+pub spec fn lists_all_losses(setbacks: [Setback], side: Side, outcomes: [Outcome]) -> Bool {
+  every outcome in outcomes {
+    if outcome.after < outcome.before {
+      any setback in setbacks { setback.side == side and setback.tells_of(outcome) }
+    }
+  }
+}
+
+pub spec fn is_a_loss_in(setback: Setback, outcomes: [Outcome]) -> Bool {
+  setback.after < setback.before and any outcome in outcomes { setback.tells_of(outcome) }
+}
+
 pub data Comparison { start: List<F64>, tuned: List<F64>, cutoff: Cutoff }
 
 pub fn Comparison.results(self, queries: [Query]) -> Results {
   require not queries.is_empty()
 
+  claim result.before.units == ndcg.total_points(@start, queries, @cutoff) / queries.size
+  claim result.after.units == ndcg.total_points(@tuned, queries, @cutoff) / queries.size
+  claim result.outcomes.size == queries.size
+  claim every i, query in queries { result.outcomes[i].query == query.id }
+
   before = ndcg.points_of_each(@start, queries, @cutoff)
   after = ndcg.points_of_each(@tuned, queries, @cutoff)
   Results {
-    before: ndcg.mean(before.sum(), queries.size),
-    after: ndcg.mean(after.sum(), queries.size),
+    before: ndcg.mean(ndcg.total_points(@start, queries, @cutoff), queries.size),
+    after: ndcg.mean(ndcg.total_points(@tuned, queries, @cutoff), queries.size),
     outcomes: List.filled_by(queries.size, i => {
       Outcome {
         query: queries[i].id,
@@ -51,6 +72,9 @@ pub fn Comparison.setbacks(
   outcomes: [Outcome],
 ) -> List<Setback> {
   require outcomes.size == queries.size
+
+  claim lists_all_losses(result, side, outcomes)
+  claim every setback in result { setback.side == side and is_a_loss_in(setback, outcomes) }
 
   var found = List<Setback>()
   for i, outcome in outcomes {
