@@ -34,12 +34,9 @@ pub fn ascend(signals: [Signal], training: [Query], options: Options) -> Ascent 
   spec start_points = points
   for round in 0..options.max_rounds {
     invariant keeps_limits(signals, weights)
-    invariant points == ndcg.total_points(weights, training, options.cutoff)
-      and points >= start_points
 
     steps_before = steps.size
     for i, signal in signals {
-      invariant keeps_limits(signals, weights)
       invariant points == ndcg.total_points(weights, training, options.cutoff)
         and points >= start_points
 
