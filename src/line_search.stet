@@ -91,7 +91,17 @@ fn intervals(
 fn Interval.readable_distance(self, digits: Digits) -> F64? {
   claim if result is some(distance) { distance > 0.0 }
 
+  low = @low * (1.0 + margin)
+
   // Past the last crossing any weight would do, so it takes one of about that crossing's size.
-  high = if @high.is_finite() { @high } else if @low > 0.0 { 4.0 * @low } else { 2.0 }
-  readable.roundest(@low * (1.0 + margin), min(high * (1.0 - margin), max_magnitude), digits)
+  end = if @high.is_finite() { @high } else if @low > 0.0 { 4.0 * @low } else { 2.0 }
+  high = min(end * (1.0 - margin), max_magnitude)
+
+  // Weights act by their ratios, so the middle of 1 to 10,000 is 100 and not 5,000.
+  if low > 0.0 and high > 4.0 * low {
+    middle = low.sqrt() * high.sqrt()
+    return readable.roundest(middle / 2.0, middle * 2.0, digits)
+  }
+
+  readable.roundest(low, high, digits)
 }

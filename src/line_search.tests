@@ -22,6 +22,11 @@ test "past the last crossing, the weight stays near it" {
   expect search([wants_above(0.0)]).weight == 1.0
 }
 
+test "in a wide interval, the weight is near the geometric middle" {
+  expect search([wants_above(1.0), wants_below(10_000.0)]).weight == 100.0
+  expect search([wants_above(-1e-2), wants_below(-1e-8)]).weight == -1e-5
+}
+
 test "a sign limit hides the better side" {
   expect search([wants_below(-2.0)], :helpful) == Proposal { weight: 0.0, points: 0 }
   expect search([wants_above(2.0)], :harmful) == Proposal { weight: 0.0, points: 0 }
