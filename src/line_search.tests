@@ -1,3 +1,4 @@
+import random
 import ./helpers { SmallCutoff, SmallTable, SmallValue, floats, queries_of, query }
 
 const full = ndcg.full_points
@@ -105,4 +106,35 @@ test "no weight that the limit allows beats the proposal" (
   expect (F64(proposal.points) / F64(full) - best).abs() < 1e-7
   weights[signal] = proposal.weight
   expect ndcg.total_points(weights, examples, cutoff) == proposal.points
+}
+
+// Generated tables are small. These queries are long enough for most candidates to be dropped as
+// never reaching the top, and their signals differ widely in scale.
+test "on longer queries, the proposal is as good as it says and no round weight is better" (
+  seed: u64,
+  signal: SignalIndex,
+  cutoff: SmallCutoff,
+) {
+  scales = [1e-3, 1.0, 1e4]
+  var rng = random.new(seed), examples = List<Query>()
+  for q in 0..5 {
+    var rows = List<(u8, List<F64>)>()
+    for _ in 0..30 {
+      rows.push((u8(rng.below(4)), scales.map(scale => scale * rng.normal())))
+    }
+
+    examples.push(query("q{q}", rows))
+  }
+
+  var weights = scales.map(scale => rng.normal() / scale)
+  proposal = best_weight(weights, signal, :free, examples, cutoff, 1)
+  weights[signal] = proposal.weight
+  expect ndcg.total_points(weights, examples, cutoff) == proposal.points
+
+  for exponent in -7..=6 {
+    for digit in -9..=9 {
+      weights[signal] = F64.from_decimal(digit, exponent)
+      expect ndcg.total_points(weights, examples, cutoff) <= proposal.points
+    }
+  }
 }
