@@ -90,12 +90,26 @@ test "bad input is refused" {
   expect tune(title_and_fresh, []) fails :too_few_queries
 }
 
-// NDCG from its definition, with nothing of the package's.
+// The least and the most that a score could be, but for rounding.
+fn model_bounds(weights: [F64], candidate: Candidate) -> (F64, F64) {
+  terms = List.filled_by(weights.size, i => weights[i] * candidate.values[i])
+  var score = 0.0, magnitude = 0.0
+  for term in terms {
+    score += term
+    magnitude += term.abs()
+  }
+
+  noise = magnitude * F64(terms.size) * F64.epsilon()
+  (score - noise, score + noise)
+}
+
+// NDCG from its definition, with nothing of the package's. One candidate is only ahead of another
+// if there's a line between them that no candidate's bounds straddle.
 fn model_quality(weights: [F64], example: Query, cutoff: Int) -> F64 {
+  bounds = example.candidates.map(candidate => model_bounds(weights, candidate))
+  lines = bounds.map(each => each.0).filter(line => not bounds.any(each => each.0 < line <= each.1))
   ranked = example.candidates.sorted_by(candidate => {
-    var score = 0.0
-    for i, value in candidate.values { score += weights[i] * value }
-    (0.0 - score, candidate.grade)
+    (lines.count(line => line > model_bounds(weights, candidate).1), candidate.grade)
   })
 
   ideal = example.candidates.sorted_by(candidate => -Int(candidate.grade))

@@ -44,7 +44,7 @@ pub fn ascend(signals: [Signal], training: [Query], options: Options) -> Ascent 
       proposal =
         line_search.best_weight(weights, i, signal.limit, training, options.cutoff, options.digits)
 
-      // The search adds scores up in another order, and so may round them differently. Only the
+      // Where scores are within rounding of each other, the search can misjudge. So only the
       // ranking that the weights really give decides.
       var trial = copy weights
       trial[i] = proposal.weight

@@ -4,6 +4,7 @@
 // cross.
 import ./ndcg { Cutoff, Yardstick }
 import ./queries { Query }
+import ./scores { Score }
 
 pub table Direction | sign: F64 {
   up                | 1.0
@@ -16,8 +17,8 @@ pub data Change { at: F64, points: Int }
 // The quality before any of the changes, and the changes in order.
 pub data Profile { first_points: Int, changes: List<Change> }
 
-// A candidate's score is base + slope * distance. Rounding may have moved the base by `noise`.
-type Line { base: F64, slope: F64, noise: F64, grade: u8 }
+// A candidate's score is base + slope * distance.
+type Line { base: Score, slope: F64, grade: u8 }
 
 // One line overtakes another. Both are named by their places in the ranking at zero.
 type Crossing { at: F64, rising: Int, falling: Int }
@@ -59,28 +60,21 @@ fn shift(edit place: Int, step: Int, grade: u8, yardstick: Yardstick) -> Int {
 
 // Returns the lines as they rank just past zero. Equal lines go lowest grade first, as in ndcg.top.
 fn ranked_lines(weights: [F64], signal: Int, direction: Direction, query: Query) -> List<Line> {
-  var lines = query.candidates.map(candidate => {
-    var base = 0.0, magnitude = 0.0
-    for i, weight in weights {
-      if i == signal { continue }
-      term = weight * candidate.values[i]
-      base += term
-      magnitude += term.abs()
-    }
-
-    Line {
-      base,
-      slope: direction.sign * candidate.values[signal],
-      noise: magnitude * F64(weights.size) * F64.epsilon(),
-      grade: candidate.grade,
-    }
+  var others = copy weights
+  others[signal] = 0.0
+  var lines = query.candidates.map(candidate => Line {
+    base: scores.score(others, candidate.values),
+    slope: direction.sign * candidate.values[signal],
+    grade: candidate.grade,
   })
 
-  lines.sort_with((a, b) => {
-    if a.base != b.base { return a.base > b.base }
-    if a.slope != b.slope { return a.slope > b.slope }
-    a.grade < b.grade
-  })
+  scores.rank(
+    edit lines,
+    line => line.base,
+    (a, b) => {
+      if a.slope != b.slope { a.slope > b.slope } else { a.grade < b.grade }
+    },
+  )
 
   lines
 }
@@ -119,13 +113,14 @@ fn crossings(ranked: [Line]) -> List<Crossing> {
   found
 }
 
-// A difference that's only rounding, as between 0.1 + 0.2 and 0.3, counts as none. Otherwise the
-// search would chase it with a weight such as 1e-17 or 1e16.
 fn overtakes_at(lower: Line, upper: Line) -> F64? {
+  // Slopes that only rounding sets apart are parallel. Otherwise the search would chase their
+  // crossing with a weight such as 1e16.
   speed = lower.slope - upper.slope
   if speed <= (lower.slope.abs() + upper.slope.abs()) * F64.epsilon() { return none }
-  gap = upper.base - lower.base
-  if gap <= upper.noise + lower.noise { 0.0 } else { gap / speed }
+
+  // Of two lines that are tied at zero the steeper is above already, so this is positive.
+  (upper.base.value - lower.base.value) / speed
 }
 
 // Distances aren't negative, so their bits are in the same order as they are.

@@ -20,8 +20,7 @@ test "trades between equal grades or below the cutoff aren't changes" {
 
 test "rounding makes no crossing near zero or far away" {
   same_base = query("q", [(1, [0.1, 0.2, 0.0]), (0, [0.3, 0.0, 1.0])])
-  expect profile([1.0, 1.0, 0.0], 2, :up, same_base, 1).changes
-    == [Change { at: 0.0, points: -full }]
+  expect profile([1.0, 1.0, 0.0], 2, :up, same_base, 1) == Profile { first_points: 0, changes: [] }
 
   same_slope = query("q", [(0, [1.0, 0.3]), (1, [0.0, 0.1 + 0.2])])
   expect profile([1.0, 0.0], 1, :up, same_slope, 1).changes.is_empty()

@@ -1,4 +1,4 @@
-import ./ndcg
+import ./scores
 
 // A weight for each signal, in the order that the signals were declared.
 pub data Formula { names: List<Text>, weights: List<F64> } where names.size == weights.size
@@ -12,7 +12,7 @@ pub fn Formula.weight(self, name: Str) -> F64? {
 pub fn Formula.score(self, values: [F64]) -> F64 {
   require values.size == @weights.size
 
-  ndcg.score(@weights, values)
+  scores.score(@weights, values).value
 }
 
 // Reads as "2 * title - 0.5 * spam", with no term for a weight of zero.

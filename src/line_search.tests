@@ -51,6 +51,21 @@ test "crossings that only rounding sets apart have no interval between them" {
   expect search([wants_above(0.3 - 1e-15), wants_below(0.3 + 1e-15)], digits: 15).points == full
 }
 
+test "a weight can't break a tie by how it's rounded" {
+  // The first two candidates tie at any weight, but 0.9 + 6 - 9 rounds higher than 0.9 - 3.
+  rows: List<(u8, List<F64>)> = [
+    (0, [3.0, 0.0, 1.0]),
+    (1, [3.0, -2.0, 3.0]),
+    (1, [-2.0, -3.0, 3.0]),
+    (0, [0.0, -2.0, 3.0]),
+  ]
+
+  examples = [query("q", rows)]
+  proposal = best_weight([0.0, -3.0, -3.0], 0, :helpful, examples, 3, 6)
+  expect proposal.points < full
+  expect ndcg.total_points([proposal.weight, -3.0, -3.0], examples, 3) == proposal.points
+}
+
 test "no weight is large enough to make a score overflow" {
   far = query("far", [(0, [1e100, 0.0]), (1, [0.0, each(1e-3, 1e-300)])])
   expect search([far]) == Proposal { weight: 0.0, points: 0 }

@@ -2,6 +2,7 @@
 // cumulative gain (NDCG).
 import parallel
 import ./queries { Query }
+import ./scores
 
 // How many of the top places count.
 pub type Cutoff = Int where it >= 1
@@ -16,25 +17,17 @@ pub type Quality = Decimal(9)
 // What a grade of 1 earns in first place.
 const first_place_discount = 1e9
 
-pub fn score(weights: [F64], values: [F64]) -> F64 {
-  require weights.size == values.size
-
-  var total = 0.0
-  for i, weight in weights { total += weight * values[i] }
-  total
-}
-
-// Returns the positions of the best `cutoff` candidates, best first. Among equal scores the lowest
+// Returns the positions of the best `cutoff` candidates, best first. Among tied scores the lowest
 // grade goes first. Examples often arrive sorted by grade, and if ties kept that order, weights
 // that were all zero would look perfect.
 pub fn top(weights: [F64], query: Query, cutoff: Cutoff) -> List<Int> {
-  scores = query.candidates.map(candidate => score(weights, candidate.values))
-  var order = List.filled_by(scores.size, i => i)
-  order.sort_with((a, b) => {
-    if scores[a] != scores[b] { return scores[a] > scores[b] }
-    query.candidates[a].grade < query.candidates[b].grade
-  })
-
+  scored = query.candidates.map(candidate => scores.score(weights, candidate.values))
+  var order = List.filled_by(scored.size, i => i)
+  scores.rank(
+    edit order,
+    at => scored[at],
+    (a, b) => query.candidates[a].grade < query.candidates[b].grade,
+  )
   order.truncate(cutoff)
   order
 }

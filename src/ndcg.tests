@@ -31,10 +31,6 @@ test "a tie earns nothing from the order that the candidates came in" {
   expect top([0.0], ranked([0, 1, 2]), 10) == [0, 1, 2]
 }
 
-test "a score is the weighted sum of the values" {
-  expect score([2.0, -0.5, 0.0], [3.0, 4.0, 9.0]) == 4.0
-}
-
 fn plain_dcg(grades: [u8], cutoff: Cutoff) -> F64 {
   var total = 0.0
   for i, grade in grades.first_items(cutoff) { total += F64(grade) / F64(i + 2).log2() }
