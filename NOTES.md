@@ -18,4 +18,17 @@
 4. No query has candidates in both training and evaluation, and the held-out queries have no say in
    the weights.
 5. Every query that got worse is in the report, and no other is.
-6. When a weight moves, it moves into the best interval that its limit allows.
+6. When a weight moves, it moves into the best interval that its limit and its digits allow.
+
+## Other rules
+- Candidates with tied scores rank lowest grade first, so the order of the input earns nothing.
+  Scores that differ only by rounding, as 0.1 + 0.2 and 0.3 do, are tied.
+- Every query counts equally, however many candidates it has.
+- Weights are tried in the order that their signals were declared, and another order may end at
+  another formula. The order of the queries and of their candidates doesn't affect the formula.
+- Of equally good values, a weight that moves takes zero, or else the nearest. One that never moves
+  keeps all of its digits.
+- A weight that moves stays a billionth of its size away from any crossing that changes the quality.
+- A held-out percentage is rounded to whole queries, and above 0 it leaves at least one on each side.
+  The draw goes by a hash of each id, so adding a query moves at most one other between the sides.
+- A query that's named for holding out is still skipped if its candidates don't differ in grade.
