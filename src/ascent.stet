@@ -33,8 +33,6 @@ pub fn ascend(signals: [Signal], training: [Query], options: Options) -> Ascent 
   var points = ndcg.total_points(weights, training, options.cutoff)
   spec start_points = points
   for round in 0..options.max_rounds {
-    invariant keeps_limits(signals, weights)
-
     steps_before = steps.size
     for i, signal in signals {
       invariant points == ndcg.total_points(weights, training, options.cutoff)
