@@ -1,4 +1,5 @@
 import ./src/helpers { SmallCutoff, SmallSignal, SmallTable, queries_of, query, signals_of }
+import ./src/model
 
 const title_and_fresh: List<Signal> = [
   Signal { name: "title", start: 1.0, limit: :frozen },
@@ -40,6 +41,46 @@ test "it returns the weights, the held-out results and the queries that suffered
   expect found.suffered.map(each => (each.query, each.side))
     == [("troy", :held_out), ("rome", :training)]
   expect found.skipped == ["blank"] and found.converged
+  expect found.steps
+    == [Step { round: 1, signal: "fresh", from: 0.0, to: 5.0, quality: 0.833_333_333 }]
+}
+
+test "the defaults are those in the README" {
+  expect Options {} == Options {
+    holdout: :percent(20),
+    seed: 0,
+    cutoff: 10,
+    digits: 3,
+    min_gain: 0.0001,
+    max_rounds: 25,
+  }
+
+  expect Signal { name: "a" } == Signal { name: "a", start: 0.0, limit: :free }
+}
+
+test "with no options, a fifth is held out and ten places count" {
+  // The only relevant candidate is tenth in the even queries, and eleventh in the odd ones.
+  examples = List.filled_by(100, q => {
+    query("q{q}", List.filled_by(11, i => (u8(Int(i == 9 + q % 2)), List.filled(1, F64(-i)))))
+  })
+
+  declared = [Signal { name: "a", start: 1.0, limit: :frozen }]
+  found = tune(declared, examples)
+  expect found == tune(declared, examples, Options {})
+  held = found.held_out?.outcomes else []
+  expect held.size == 20
+  expect (found.training.outcomes + held).count(outcome => outcome.after > 0) == 50
+}
+
+test "a setback lists as many candidates as the cutoff counts" {
+  // Two queries gain from a weight that turns the long one upside down.
+  long = query("long", List.filled_by(14, i => (u8(14 - i), [F64(-i), F64(i)].map(x => x))))
+  wants_fresh = news_and_history().filter(example => example.id is "news" | "scores")
+  cutoff = each(1, 3, 12, 20)
+  found = tune(title_and_fresh, wants_fresh + [long], Options { holdout: :named(["long"]), cutoff })
+  expect found.suffered.map(setback => (setback.top_before, setback.top_after)) == [
+    (copy long.candidates.first_items(cutoff), copy long.candidates.reversed().first_items(cutoff)),
+  ]
 }
 
 test "the report prints as a page" {
@@ -90,39 +131,32 @@ test "bad input is refused" {
   expect tune(title_and_fresh, []) fails :too_few_queries
 }
 
-// The least and the most that a score could be, but for rounding.
-fn model_bounds(weights: [F64], candidate: Candidate) -> (F64, F64) {
-  terms = List.filled_by(weights.size, i => weights[i] * candidate.values[i])
-  var score = 0.0, magnitude = 0.0
-  for term in terms {
-    score += term
-    magnitude += term.abs()
-  }
+fn is_close(reported: Quality, expected: F64) -> Bool { (F64(reported) - expected).abs() < 1e-8 }
 
-  noise = magnitude * F64(terms.size) * F64.epsilon()
-  (score - noise, score + noise)
+// The queries that these results tell of, in the order that they were given.
+fn queries_in(side: Results, examples: [Query]) -> List<Query> {
+  examples.filter(example => side.outcomes.any(outcome => outcome.query == example.id))
 }
 
-// NDCG from its definition, with nothing of the package's. One candidate is only ahead of another
-// if there's a line between them that no candidate's bounds straddle.
-fn model_quality(weights: [F64], example: Query, cutoff: Int) -> F64 {
-  bounds = example.candidates.map(candidate => model_bounds(weights, candidate))
-  lines = bounds.map(each => each.0).filter(line => not bounds.any(each => each.0 < line <= each.1))
-  ranked = example.candidates.sorted_by(candidate => {
-    (lines.count(line => line > model_bounds(weights, candidate).1), candidate.grade)
-  })
+fn expect_true_means(side: Results, examples: [Query], cutoff: Cutoff, found: Report) {
+  members = queries_in(side, examples)
+  expect side.outcomes.map(outcome => outcome.query) == members.map(member => member.id)
+  expect is_close(side.before, model.mean_quality(found.start.weights, members, cutoff))
+  expect is_close(side.after, model.mean_quality(found.formula.weights, members, cutoff))
+}
 
-  ideal = example.candidates.sorted_by(candidate => -Int(candidate.grade))
-  var gain = 0.0, ideal_gain = 0.0
-  for i in 0..min(cutoff, ranked.size) {
-    gain += F64(ranked[i].grade) / F64(i + 2).log2()
-    ideal_gain += F64(ideal[i].grade) / F64(i + 2).log2()
-  }
-
-  gain / ideal_gain
+// Candidates that tie and have the same grade may be listed in either order.
+fn expect_true_top(listed: [Candidate], weights: [F64], example: Query, cutoff: Cutoff) {
+  standings = model.standings(weights, example)
+  positions = listed.filter_map(candidate => example.candidates.find(candidate))
+  expect Set.of(positions).size == listed.size
+  expect positions.map(at => standings[at]) == standings.sorted().first_items(cutoff)
 }
 
 fn expect_true_report(declared: [Signal], examples: [Query], settings: Options, found: Report) {
+  names = declared.map(signal => signal.name)
+  expect found.start == Formula { names, weights: declared.map(signal => signal.start) }
+  expect found.formula.names == names
   for i, signal in declared {
     weight = found.formula.weights[i]
     expect signal.limit != :helpful or weight >= 0.0
@@ -136,18 +170,28 @@ fn expect_true_report(declared: [Signal], examples: [Query], settings: Options, 
     trained = found.training.outcomes.filter(outcome => outcome.query == example.id)
     outcomes = trained + held.filter(outcome => outcome.query == example.id)
     expect outcomes.size + found.skipped.count(id => id == example.id) == 1
+    expect outcomes.is_empty() == (Set.of(example.candidates.map(each => each.grade)).size < 2)
     outcome = outcomes.first() else continue
 
-    before = model_quality(declared.map(signal => signal.start), example, settings.cutoff)
-    after = model_quality(found.formula.weights, example, settings.cutoff)
-    expect (F64(outcome.before) - before).abs() < 1e-8 and (F64(outcome.after) - after).abs() < 1e-8
-    expect found.suffered.count(setback => setback.query == example.id)
-      == Int(after < before - 1e-8)
+    before = model.quality(found.start.weights, example, settings.cutoff)
+    after = model.quality(found.formula.weights, example, settings.cutoff)
+    expect is_close(outcome.before, before) and is_close(outcome.after, after)
     if not trained.is_empty() { training_gain += after - before }
+
+    setbacks = found.suffered.filter(setback => setback.query == example.id)
+    expect setbacks.size == Int(after < before - 1e-8)
+    for setback in setbacks {
+      expect (setback.side == :held_out) == trained.is_empty()
+      expect setback.before == outcome.before and setback.after == outcome.after
+      expect_true_top(setback.top_before, found.start.weights, example, settings.cutoff)
+      expect_true_top(setback.top_after, found.formula.weights, example, settings.cutoff)
+    }
   }
 
   expect training_gain > -1e-8
   expect found.suffered.map(setback => setback.after - setback.before).is_sorted()
+  expect_true_means(found.training, examples, settings.cutoff, found)
+  if found.held_out is some(side) { expect_true_means(side, examples, settings.cutoff, found) }
 }
 
 test "the report is true, and the limits are kept" (
