@@ -1,5 +1,7 @@
-// Ranking and NDCG from their definitions, slowly. It calls none of the package's code.
+// Ranking, NDCG and the best weight from their definitions, slowly. It calls none of the package's
+// code.
 import ./queries { Candidate, Query }
+import ./signals { Limit }
 
 // The least and the most that a score could be, but for rounding.
 fn score_bounds(weights: [F64], candidate: Candidate) -> (F64, F64) {
@@ -40,4 +42,65 @@ pub fn mean_quality(weights: [F64], examples: [Query], cutoff: Int) -> F64 {
   var total = 0.0
   for example in examples { total += quality(weights, example, cutoff) }
   total / F64(examples.size)
+}
+
+// The weights at which two candidates of different grades would trade places.
+fn crossings(weights: [F64], signal: Int, examples: [Query]) -> List<F64> {
+  var found = Set<u64>()
+  for example in examples {
+    for a in example.candidates {
+      for b in example.candidates {
+        if a.grade <= b.grade { continue }
+        var lead = 0.0
+        for i, weight in weights {
+          if i != signal { lead += weight * (a.values[i] - b.values[i]) }
+        }
+
+        found.add((lead / (b.values[signal] - a.values[signal])).bits())
+      }
+    }
+  }
+
+  found.map(bits => F64.from_bits(bits)).filter(at => at.is_finite())
+}
+
+// The first number past this distance that has at most so many significant digits.
+fn next_readable(distance: F64, digits: Int) -> F64 {
+  exponent = distance.log10().floor().to_int_clamped(-400, 400) - digits + 1
+  units = (distance / F64.from_decimal(1, exponent)).to_int() else panic("it has few digits")
+  F64.from_decimal(units + 1, exponent)
+}
+
+// Zero, and a readable weight from each interval between crossings that has room for one.
+fn readable_weights(points: [F64], digits: Int) -> List<F64> {
+  var found: List<F64> = [0.0]
+  for sign in [1.0, -1.0] {
+    distances = points.map(at => sign * at).filter(distance => distance > 0.0)
+    nearest = distances.min_by(distance => distance) else 1.0
+    for distance in distances + [nearest / 10.0] {
+      weight = sign * next_readable(distance * (1.0 + 2e-9), digits)
+      if points.all(at => (weight - at).abs() > weight.abs() * 2e-9) { found.push(weight) }
+    }
+  }
+
+  found
+}
+
+// The best mean quality that's found by trying each of those weights that the limit allows.
+pub fn best_quality(
+  weights: [F64],
+  signal: Int,
+  limit: Limit,
+  examples: [Query],
+  cutoff: Int,
+  digits: Int,
+) -> F64 {
+  var trial = copy weights, best = 0.0
+  for weight in readable_weights(crossings(weights, signal, examples), digits) {
+    if (limit == :helpful and weight < 0.0) or (limit == :harmful and weight > 0.0) { continue }
+    trial[signal] = weight
+    best = max(best, mean_quality(trial, examples, cutoff))
+  }
+
+  best
 }

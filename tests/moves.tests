@@ -1,0 +1,153 @@
+// Replays whole calls of `tune`, and checks each weight's turn against a search of every crossing.
+import random
+import rankweights { Limit, Options, Query, Signal, tune }
+import /src/helpers { SmallCutoff, SmallSignal, SmallTable, queries_of, query, signals_of }
+import /src/model
+
+// The package counts in billionths, and the model doesn't round.
+const rounding = 1e-8
+
+fn has_at_most(digits: Int, weight: F64) -> Bool {
+  weight.decimal_digits() is some((whole, _)) and whole.abs() < 10.pow(digits)
+}
+
+// In each round, each weight that isn't frozen either moves to a best readable value, or has none
+// that gains enough.
+fn expect_best_moves(declared: [Signal], examples: [Query], options: Options) {
+  found = tune(declared, examples, options)
+  training =
+    examples.filter(example => found.training.outcomes.any(each => each.query == example.id))
+  var weights = declared.map(signal => signal.start), taken = 0, is_settled = false
+  for round in 1..=options.max_rounds {
+    is_settled = true
+    for i, signal in declared {
+      if signal.limit == :frozen { continue }
+      enough = model.mean_quality(weights, training, options.cutoff) + F64(options.min_gain)
+      best = model.best_quality(weights, i, signal.limit, training, options.cutoff, options.digits)
+      if found.steps.get(taken) is some(step)
+          and step.round == round
+          and step.signal == signal.name {
+        expect step.from == weights[i] and has_at_most(options.digits, step.to)
+        weights[i] = step.to
+        reached = model.mean_quality(weights, training, options.cutoff)
+        expect reached > best - rounding and reached > enough - rounding
+        expect (F64(step.quality) - reached).abs() < rounding
+        taken += 1
+        is_settled = false
+      } else {
+        expect best < enough + rounding
+      }
+    }
+
+    if is_settled { break }
+  }
+
+  expect taken == found.steps.size and weights == found.formula.weights
+  expect found.converged == is_settled
+}
+
+// The model's arithmetic is only good for this many.
+type FewDigits = Int where 1 <= it <= 6
+type FewRounds = Int where 0 <= it <= 4
+type SmallGain = none_needed | default | large
+
+data Settings { digits: FewDigits, max_rounds: FewRounds, min_gain: SmallGain, seed: u64 }
+
+fn Settings.options(self, cutoff: rankweights.Cutoff) -> Options {
+  Options {
+    holdout: :percent(20),
+    seed: @seed,
+    cutoff,
+    digits: @digits,
+    min_gain: match @min_gain {
+      :none_needed => 0
+      :default => 0.0001
+      :large => 0.05
+    },
+    max_rounds: @max_rounds,
+  }
+}
+
+test "on small tables, every move is a best one and none is missed" (
+  small: SmallTable,
+  declared: [SmallSignal; 3],
+  cutoff: SmallCutoff,
+  settings: Settings,
+) {
+  examples = queries_of(small)
+  if examples.count(example => example.is_informative()) < 2 { return }
+  expect_best_moves(signals_of(declared), examples, settings.options(cutoff))
+}
+
+// Queries with three signals, whose values come from `draw`.
+fn random_queries(
+  seed: u64,
+  count: Int,
+  size: Int,
+  draw: fn(edit random.Rng, Int) -> F64,
+) -> List<Query> {
+  var rng = random.new(seed), examples = List<Query>()
+  for q in 0..count {
+    var rows = List<(u8, List<F64>)>()
+    for c in 0..size {
+      var values = List<F64>()
+      for signal in 0..3 { values.push(draw(edit rng, signal)) }
+
+      // The first two differ in grade, so that no query is skipped.
+      rows.push((u8(if c < 2 { c } else { rng.below(3) }), values))
+    }
+
+    examples.push(query("q{q}", rows))
+  }
+
+  examples
+}
+
+type LongCutoff = Int where 1 <= it <= 13
+
+test "on longer queries with signals of any scale, every move is a best one and none is missed" (
+  declared: [SmallSignal; 3],
+  cutoff: LongCutoff,
+  settings: Settings,
+) {
+  scales = [1e-3, 1.0, 1e4]
+  examples =
+    random_queries(settings.seed, 3, 12, (edit rng, signal) => scales[signal] * rng.normal())
+  expect_best_moves(signals_of(declared), examples, settings.options(cutoff))
+}
+
+// With `base` frozen at 1, the first query is right above `low` and the second below `high`.
+fn window(low: F64, high: F64) -> List<Query> {
+  [
+    query("low", [(0, [low, 0.0]), (1, [0.0, 1.0])]),
+    query("high", [(1, [high, 0.0]), (0, [0.0, 1.0])]),
+  ]
+}
+
+fn tuned_weight(examples: [Query], limit: Limit, options: Options) -> F64 {
+  declared = [Signal { name: "base", start: 1.0, limit: :frozen }, Signal { name: "x", limit }]
+  tune(declared, examples, Options { ..options, holdout: :percent(0) }).formula.weights[1]
+}
+
+test "a weight moves to whichever side its limit allows" {
+  expect Limit.all.map(limit => tuned_weight(window(1.0, 3.0), limit, Options {}))
+    == [2.0, 2.0, 0.0, 0.0]
+  expect Limit.all.map(limit => tuned_weight(window(-3.0, -1.0), limit, Options {}))
+    == [-2.0, 0.0, -2.0, 0.0]
+}
+
+test "a weight has as many digits as the options allow" {
+  expect tuned_weight(window(1.2, 1.4), :free, Options { digits: 1 }) == 0.0
+  expect tuned_weight(window(1.2, 1.4), :free, Options { digits: 2 }) == 1.3
+  expect tuned_weight(window(1.2341, 1.2349), :free, Options { digits: 4 }) == 0.0
+  expect tuned_weight(window(1.2341, 1.2349), :free, Options { digits: 5 }) == 1.2345
+}
+
+test "the search looks as deep as the cutoff" {
+  // At a weight of 1, the relevant candidate rises from thirteenth place to twelfth, and no higher.
+  var rows = List.filled(11, (u8(0), [9.0, 1.0].map(x => x)))
+  rows.push((0, [1.0, 0.0]))
+  rows.push((1, [0.0, 1.0]))
+  expect tuned_weight([query("deep", rows)], :free, Options { cutoff: 11 }) == 0.0
+  expect tuned_weight([query("deep", rows)], :free, Options { cutoff: 12 }) == 2.0
+}
