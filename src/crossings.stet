@@ -18,7 +18,7 @@ pub data Change { at: F64, points: Int }
 pub data Profile { first_points: Int, changes: List<Change> }
 
 // A candidate's score is base + slope * distance.
-type Line { base: Score, slope: F64, grade: u8 }
+type Line { base: Score, slope: Score, grade: u8 }
 
 // One line overtakes another. Both are named by their places in the ranking at zero.
 type Crossing { at: F64, rising: Int, falling: Int }
@@ -58,21 +58,22 @@ fn shift(edit place: Int, step: Int, grade: u8, yardstick: Yardstick) -> Int {
   yardstick.gain(grade, place) - before
 }
 
-// Returns the lines as they rank just past zero. Equal lines go lowest grade first, as in ndcg.top.
+// Returns the lines as they rank just past zero. Lines that only rounding sets apart go lowest
+// grade first, as in ndcg.top.
 fn ranked_lines(weights: [F64], signal: Int, direction: Direction, query: Query) -> List<Line> {
   var others = copy weights
   others[signal] = 0.0
   var lines = query.candidates.map(candidate => Line {
     base: scores.score(others, candidate.values),
-    slope: direction.sign * candidate.values[signal],
+    slope: scores.term(direction.sign * candidate.values[signal], weights.size),
     grade: candidate.grade,
   })
 
-  scores.rank(
+  scores.rank_and_settle(
     edit lines,
     line => line.base,
-    (a, b) => {
-      if a.slope != b.slope { a.slope > b.slope } else { a.grade < b.grade }
+    (edit tied) => {
+      scores.rank(edit tied, line => line.slope, (a, b) => a.grade < b.grade)
     },
   )
 
@@ -85,9 +86,9 @@ fn contenders(ranked: [Line], cutoff: Cutoff) -> List<Line> {
   var kept = List<Line>(), steepest = Heap<F64>()
   for line in ranked {
     if steepest.size < cutoff {
-      steepest.push(line.slope, is_flatter)
-    } else if steepest.peek() is some(flattest) and line.slope > flattest {
-      _ = steepest.replace_first(line.slope, is_flatter)
+      steepest.push(line.slope.value, is_flatter)
+    } else if steepest.peek() is some(flattest) and line.slope.value > flattest {
+      _ = steepest.replace_first(line.slope.value, is_flatter)
     } else {
       continue
     }
@@ -116,11 +117,13 @@ fn crossings(ranked: [Line]) -> List<Crossing> {
 fn overtakes_at(lower: Line, upper: Line) -> F64? {
   // Slopes that only rounding sets apart are parallel. Otherwise the search would chase their
   // crossing with a weight such as 1e16.
-  speed = lower.slope - upper.slope
-  if speed <= (lower.slope.abs() + upper.slope.abs()) * F64.epsilon() { return none }
+  if not lower.slope.is_above(upper.slope) { return none }
 
-  // Of two lines that are tied at zero the steeper is above already, so this is positive.
-  (upper.base.value - lower.base.value) / speed
+  // Of two lines that are tied at zero the steeper is above already, unless a third line's slope
+  // ties with both of theirs.
+  lead = upper.base.value - lower.base.value
+  if lead <= 0.0 { return none }
+  lead / (lower.slope.value - upper.slope.value)
 }
 
 // Distances aren't negative, so their bits are in the same order as they are.

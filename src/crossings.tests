@@ -26,6 +26,19 @@ test "rounding makes no crossing near zero or far away" {
   expect profile([1.0, 0.0], 1, :up, same_slope, 1).changes.is_empty()
 }
 
+test "lines that only rounding sets apart stay tied" {
+  twins = query("q", [(0, [1.0, 0.3]), (1, [1.0, 0.1 + 0.2])])
+  expect profile([1.0, 0.0], 1, each(Direction.all), twins, 1)
+    == Profile { first_points: 0, changes: [] }
+}
+
+test "a chain of tied slopes makes no crossing behind zero" {
+  // The outer slopes only tie through the middle one, and the steepest starts a hair higher.
+  step = 3.0 * F64.epsilon()
+  chain = query("q", [(0, [0.3, 1.0]), (1, [0.3, 1.0 + step]), (2, [0.1 + 0.2, 1.0 + 2.0 * step])])
+  expect profile([1.0, 0.0], 1, :up, chain, 3).changes.is_empty()
+}
+
 type SignalIndex = Int where 0 <= it < 3
 
 test "the profile gives the quality that ranking afresh does" (

@@ -8,20 +8,35 @@ pub fn score(weights: [F64], values: [F64]) -> Score {
 
   var value = 0.0, magnitude = 0.0
   for i, weight in weights {
-    term = weight * values[i]
-    value += term
-    magnitude += term.abs()
+    product = weight * values[i]
+    value += product
+    magnitude += product.abs()
   }
 
-  Score { value, noise: magnitude * F64(weights.size) * F64.epsilon() }
+  Score { value, noise: noise_of(magnitude, weights.size) }
 }
+
+// What one value adds to a score of `term_count` terms, for each unit of its weight.
+pub fn term(value: F64, term_count: Int) -> Score {
+  Score { value, noise: noise_of(value.abs(), term_count) }
+}
+
+fn noise_of(magnitude: F64, term_count: Int) -> F64 { magnitude * F64(term_count) * F64.epsilon() }
 
 fn Score.lowest(self) -> F64 { @value - @noise }
 fn Score.highest(self) -> F64 { @value + @noise }
 
+// Whether it's higher by more than rounding could explain.
+pub fn Score.is_above(self, other: Score) -> Bool { @lowest() > other.highest() }
+
 // Puts the highest score first. Scores whose noise overlaps are tied, as 0.1 + 0.2 and 0.3 are, and
 // go in the order of `wins_tie`. Otherwise tuning would take credit for lucky rounding.
 pub fn rank<T: Plain>(edit items: [T], score_of: fn(T) -> Score, wins_tie: fn(T, T) -> Bool) {
+  rank_and_settle(edit items, score_of, (edit tied) => tied.sort_with(wins_tie))
+}
+
+// The same, but `settle` puts each run of tied items in order.
+pub fn rank_and_settle<T: Plain>(edit items: [T], score_of: fn(T) -> Score, settle: fn(edit [T])) {
   items.sort_with((a, b) => score_of(a).highest() > score_of(b).highest())
   var start = 0
   while start < items.size {
@@ -33,7 +48,7 @@ pub fn rank<T: Plain>(edit items: [T], score_of: fn(T) -> Score, wins_tie: fn(T,
       end += 1
     }
 
-    if end - start > 1 { items[start..end].sort_with(wins_tie) }
+    if end - start > 1 { settle(edit items[start..end]) }
     start = end
   }
 }

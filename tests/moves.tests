@@ -151,3 +151,21 @@ test "the search looks as deep as the cutoff" {
   expect tuned_weight([query("deep", rows)], :free, Options { cutoff: 11 }) == 0.0
   expect tuned_weight([query("deep", rows)], :free, Options { cutoff: 12 }) == 2.0
 }
+
+test "with values that only rounding sets apart, every move is a best one and none is missed" (
+  declared: [SmallSignal; 3],
+  cutoff: SmallCutoff,
+  settings: Settings,
+) {
+  values = [0.0, 0.3, 0.1 + 0.2, -0.3, -0.1 - 0.2, 1.0]
+  examples = random_queries(settings.seed, 4, 3, (edit rng, _) => values[rng.below(values.size)])
+  expect_best_moves(signals_of(declared), examples, settings.options(cutoff))
+}
+
+test "a gain isn't passed over for one that rounding only seems to offer" {
+  // No positive weight sets the candidates of `tied` apart. A negative one puts `real` right.
+  tied = query("tied", [(0, [1.0, 0.3]), (1, [1.0, 0.1 + 0.2])])
+  real = query("real", [(0, [2.0, 1.0]), (1, [1.0, 0.0])])
+  examples = [tied, Query { ..tied, id: "tied too" }, real]
+  expect tuned_weight(examples, :free, Options {}) == -2.0
+}
