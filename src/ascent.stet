@@ -39,27 +39,22 @@ pub fn ascend(signals: [Signal], training: [Query], options: Options) -> Ascent 
         and points >= start_points
 
       if signal.limit == :frozen { continue }
-      proposal =
-        line_search.best_weight(weights, i, signal.limit, training, options.cutoff, options.digits)
+      to_beat = points + options.min_gain.units * training.size
+      move = line_search.find_move(
+        weights, i, signal.limit, training, options.cutoff, options.digits, to_beat,
+      ) else continue
 
-      // Where scores are within rounding of each other, the search can misjudge. So only the
-      // ranking that the weights really give decides.
-      var trial = copy weights
-      trial[i] = proposal.weight
-      trial_points = ndcg.total_points(trial, training, options.cutoff)
-      if trial_points - points <= options.min_gain.units * training.size { continue }
-
-      quality = ndcg.mean(trial_points, training.size)
+      quality = ndcg.mean(move.points, training.size)
       steps.push(Step {
         round: round + 1,
         signal: signal.name,
         from: weights[i],
-        to: trial[i],
+        to: move.weight,
         quality,
       })
 
-      weights = trial
-      points = trial_points
+      weights[i] = move.weight
+      points = move.points
     }
 
     if steps.size == steps_before { return Ascent { weights, steps, converged: true } }

@@ -69,7 +69,7 @@ fn ranked_lines(weights: [F64], signal: Int, direction: Direction, query: Query)
     grade: candidate.grade,
   })
 
-  scores.rank_and_settle(
+  scores.rank_directly(
     edit lines,
     line => line.base,
     (edit tied) => {

@@ -39,6 +39,17 @@ test "a chain of tied slopes makes no crossing behind zero" {
   expect profile([1.0, 0.0], 1, :up, chain, 3).changes.is_empty()
 }
 
+test "lines that only tie through a third one part when it moves away" {
+  // At zero the first score is 1 - 1, whose noise covers both of the others.
+  rows: List<(u8, List<F64>)> = [
+    (0, [1.0, 1.0, -1.0]),
+    (0, [1e-20, 0.0, 0.0]),
+    (1, [2e-20, 0.0, 0.0]),
+  ]
+  expect profile([1.0, -1.0, 0.0], 2, :up, query("q", rows), 1)
+    == Profile { first_points: full, changes: [] }
+}
+
 type SignalIndex = Int where 0 <= it < 3
 
 test "the profile gives the quality that ranking afresh does" (

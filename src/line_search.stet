@@ -4,9 +4,10 @@ import ./crossings { Change, Direction }
 import ./ndcg { Cutoff }
 import ./queries { Query }
 import ./readable { Digits }
+import ./scores
 import ./signals { Limit, max_magnitude }
 
-// A weight, and the total points that the search expects the queries to get with it.
+// A weight, and the total points that the queries get with it, or are expected to.
 pub data Proposal { weight: F64, points: Int }
 
 // Between these two distances from zero, the queries get this many points in total.
@@ -16,9 +17,62 @@ type Interval { low: F64, high: F64, points: Int }
 // rounding that decides who is ahead.
 const margin = 1e-9
 
+// The powers of ten from the smallest F64 up to max_magnitude.
+const min_exponent = -323
+const max_exponent = 99
+
+// Returns the best readable weight and the points that it really gets, if that's more than
+// `to_beat`.
+pub fn find_move(
+  weights: [F64],
+  signal: Int,
+  limit: Limit,
+  queries: [Query],
+  cutoff: Cutoff,
+  digits: Digits,
+  to_beat: Int,
+) -> Proposal? {
+  require limit != :frozen
+
+  claim if result is some(move) {
+    keeps_sign(limit, move.weight)
+      and move.points > to_beat
+      and move.points == points_with(weights, signal, move.weight, queries, cutoff)
+  }
+
+  // The crossings don't show where rounding ties two scores, so a weight may get less than they
+  // promise. A tie never earns points, so a weight that promises too little needn't be measured.
+  proposal = best_weight(weights, signal, limit, queries, cutoff, digits)
+  if proposal.points <= to_beat { return none }
+  points = points_with(weights, signal, proposal.weight, queries, cutoff)
+  if points >= proposal.points { return Proposal { ..proposal, points } }
+
+  // That weight is so large or so small that it falls short, so other sizes get their turn.
+  zero = Proposal { weight: 0.0, points: points_with(weights, signal, 0.0, queries, cutoff) }
+  var best = if points > zero.points { Proposal { ..proposal, points } } else { zero }
+  for hope in best_of_each_size(weights, signal, limit, queries, cutoff, digits) {
+    if hope.points <= max(best.points, to_beat) { break }
+    measured = points_with(weights, signal, hope.weight, queries, cutoff)
+    if measured > best.points { best = Proposal { ..hope, points: measured } }
+  }
+
+  if best.points > to_beat { best } else { none }
+}
+
+spec fn keeps_sign(limit: Limit, weight: F64) -> Bool {
+  (if limit == :helpful { weight >= 0.0 }) and (if limit == :harmful { weight <= 0.0 })
+}
+
+// The total points that the queries get if one weight is changed.
+fn points_with(weights: [F64], signal: Int, weight: F64, queries: [Query], cutoff: Cutoff) -> Int {
+  var trial = copy weights
+  trial[signal] = weight
+  ndcg.total_points(trial, queries, cutoff)
+}
+
 // Returns a readable weight from the best interval that has one. If several are as good, it prefers
 // zero, which shortens the formula, and then the smallest move.
-pub fn best_weight(
+fn best_weight(
   weights: [F64],
   signal: Int,
   limit: Limit,
@@ -28,25 +82,85 @@ pub fn best_weight(
 ) -> Proposal {
   require limit != :frozen
 
-  claim if limit == :helpful { result.weight >= 0.0 }
-  claim if limit == :harmful { result.weight <= 0.0 }
+  claim keeps_sign(limit, result.weight)
 
   current = weights[signal]
-  var without = copy weights
-  without[signal] = 0.0
-  var best = Proposal { weight: 0.0, points: ndcg.total_points(without, queries, cutoff) }
-
+  var best = Proposal { weight: 0.0, points: points_with(weights, signal, 0.0, queries, cutoff) }
   for direction in Direction.all {
     if not may_go(limit, direction) { continue }
     for interval in intervals(weights, signal, direction, queries, cutoff) {
       if interval.points < best.points { continue }
-      distance = interval.readable_distance(digits) else continue
-      weight = if direction == :up { distance } else { -distance }
+      weight = interval.readable_weight(direction, digits) else continue
       is_nearer = best.weight != 0.0 and (weight - current).abs() < (best.weight - current).abs()
       if interval.points > best.points or is_nearer {
         best = Proposal { weight, points: interval.points }
       }
     }
+  }
+
+  best
+}
+
+// Returns the most promising weight for each sign and power of ten, which limits how many have to
+// be measured. The best come first, and of those the ones nearest to 1 in size.
+fn best_of_each_size(
+  weights: [F64],
+  signal: Int,
+  limit: Limit,
+  queries: [Query],
+  cutoff: Cutoff,
+  digits: Digits,
+) -> List<Proposal> {
+  claim every hope in result { keeps_sign(limit, hope.weight) }
+
+  lowest = negligible_exponent(weights, signal, queries)
+  var found = List<Proposal>()
+  for direction in Direction.all {
+    if not may_go(limit, direction) { continue }
+    all = intervals(weights, signal, direction, queries, cutoff)
+    for exponent in lowest..=max_exponent {
+      // The ranges overlap, so that each power of ten is well inside one.
+      (low, high) = (F64.from_decimal(5, exponent - 1), F64.from_decimal(10, exponent))
+      if best_between(all, low, high, direction, digits) is some(hope) { found.push(hope) }
+    }
+  }
+
+  found.sort_by(hope => (-hope.points, hope.weight.abs().log10().abs()))
+  found
+}
+
+// A weight of this power of ten adds far less to any score than rounding does, so every smaller one
+// ranks alike.
+fn negligible_exponent(weights: [F64], signal: Int, queries: [Query]) -> Int {
+  var others = copy weights, least_noise = 1.0, steepest = 0.0
+  others[signal] = 0.0
+  for query in queries {
+    for candidate in query.candidates {
+      noise = scores.score(others, candidate.values).noise
+      if noise > 0.0 { least_noise = min(least_noise, noise) }
+      steepest = max(steepest, candidate.values[signal].abs())
+    }
+  }
+
+  (least_noise.log10() - steepest.log10() - 3.0).to_int_clamped(min_exponent, max_exponent)
+}
+
+fn best_between(
+  all: [Interval],
+  low: F64,
+  high: F64,
+  direction: Direction,
+  digits: Digits,
+) -> Proposal? {
+  claim if result is some(hope) { is_toward(direction, hope.weight) }
+
+  var best: Proposal? = none
+  for interval in all[all.partition_point(each => each.high <= low)..] {
+    if interval.low >= high { break }
+    if best is some(known) and known.points >= interval.points { continue }
+    part = Interval { ..interval, low: max(interval.low, low), high: min(interval.high, high) }
+    weight = part.readable_weight(direction, digits) else continue
+    best = Proposal { weight, points: interval.points }
   }
 
   best
@@ -86,6 +200,15 @@ fn intervals(
 
   found.push(Interval { low, high: F64.infinity(), points })
   found
+}
+
+spec fn is_toward(direction: Direction, weight: F64) -> Bool {
+  if direction == :up { weight > 0.0 } else { weight < 0.0 }
+}
+
+fn Interval.readable_weight(self, direction: Direction, digits: Digits) -> F64? {
+  distance = try @readable_distance(digits)
+  if direction == :up { distance } else { -distance }
 }
 
 fn Interval.readable_distance(self, digits: Digits) -> F64? {

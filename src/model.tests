@@ -44,19 +44,22 @@ pub fn mean_quality(weights: [F64], examples: [Query], cutoff: Int) -> F64 {
   total / F64(examples.size)
 }
 
+// How much higher `a` scores than `b`. Values that they share cancel before anything is rounded.
+fn lead(weights: [F64], a: Candidate, b: Candidate) -> F64 {
+  var total = 0.0
+  for i, weight in weights { total += weight * (a.values[i] - b.values[i]) }
+  total
+}
+
 // The weights at which two candidates of different grades would trade places.
 fn crossings(weights: [F64], signal: Int, examples: [Query]) -> List<F64> {
-  var found = Set<u64>()
+  var found = Set<u64>(), others = copy weights
+  others[signal] = 0.0
   for example in examples {
     for a in example.candidates {
       for b in example.candidates {
         if a.grade <= b.grade { continue }
-        var lead = 0.0
-        for i, weight in weights {
-          if i != signal { lead += weight * (a.values[i] - b.values[i]) }
-        }
-
-        found.add((lead / (b.values[signal] - a.values[signal])).bits())
+        found.add((lead(others, a, b) / (b.values[signal] - a.values[signal])).bits())
       }
     }
   }
@@ -86,6 +89,26 @@ fn readable_weights(points: [F64], digits: Int) -> List<F64> {
   found
 }
 
+// Whether rounding ties two candidates whose scores aren't truly equal.
+fn is_blurred(weights: [F64], example: Query) -> Bool {
+  example.candidates.any(a => example.candidates.any(b => {
+    (a_bounds, b_bounds) = (score_bounds(weights, a), score_bounds(weights, b))
+    is_tied = a_bounds.0 <= b_bounds.1 and b_bounds.0 <= a_bounds.1
+    is_tied and lead(weights, a, b) != 0.0
+  }))
+}
+
+// Whether that happens at about this weight, or within a factor of 20.
+fn is_near_blur(weights: [F64], signal: Int, examples: [Query]) -> Bool {
+  var trial = copy weights
+  for factor in [0.049, 0.21, 1.0, 4.9, 21.0] {
+    trial[signal] = weights[signal] * factor
+    if examples.any(example => is_blurred(trial, example)) { return true }
+  }
+
+  false
+}
+
 // The best mean quality that's found by trying each of those weights that the limit allows.
 pub fn best_quality(
   weights: [F64],
@@ -94,12 +117,16 @@ pub fn best_quality(
   examples: [Query],
   cutoff: Int,
   digits: Int,
+  skips_blur: Bool,
 ) -> F64 {
   var trial = copy weights, best = 0.0
   for weight in readable_weights(crossings(weights, signal, examples), digits) {
     if (limit == :helpful and weight < 0.0) or (limit == :harmful and weight > 0.0) { continue }
     trial[signal] = weight
-    best = max(best, mean_quality(trial, examples, cutoff))
+    reached = mean_quality(trial, examples, cutoff)
+    if reached > best and not (skips_blur and is_near_blur(trial, signal, examples)) {
+      best = reached
+    }
   }
 
   best

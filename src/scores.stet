@@ -32,11 +32,6 @@ pub fn Score.is_above(self, other: Score) -> Bool { @lowest() > other.highest() 
 // Puts the highest score first. Scores whose noise overlaps are tied, as 0.1 + 0.2 and 0.3 are, and
 // go in the order of `wins_tie`. Otherwise tuning would take credit for lucky rounding.
 pub fn rank<T: Plain>(edit items: [T], score_of: fn(T) -> Score, wins_tie: fn(T, T) -> Bool) {
-  rank_and_settle(edit items, score_of, (edit tied) => tied.sort_with(wins_tie))
-}
-
-// The same, but `settle` puts each run of tied items in order.
-pub fn rank_and_settle<T: Plain>(edit items: [T], score_of: fn(T) -> Score, settle: fn(edit [T])) {
   items.sort_with((a, b) => score_of(a).highest() > score_of(b).highest())
   var start = 0
   while start < items.size {
@@ -48,7 +43,32 @@ pub fn rank_and_settle<T: Plain>(edit items: [T], score_of: fn(T) -> Score, sett
       end += 1
     }
 
+    if end - start > 1 { items[start..end].sort_with(wins_tie) }
+    start = end
+  }
+}
+
+// Puts the highest score first, and has `settle` order each run whose scores all overlap. Unlike
+// `rank`, it never ties two scores through a third, so it suits scores that are about to move
+// apart.
+pub fn rank_directly<T: Plain>(edit items: [T], score_of: fn(T) -> Score, settle: fn(edit [T])) {
+  items.sort_with((a, b) => score_of(a).comes_before(score_of(b)))
+  var start = 0
+  while start < items.size {
+    decreases items.size - start
+
+    var end = start + 1, floor = score_of(items[start]).lowest()
+    while end < items.size and score_of(items[end]).highest() >= floor {
+      floor = max(floor, score_of(items[end]).lowest())
+      end += 1
+    }
+
     if end - start > 1 { settle(edit items[start..end]) }
     start = end
   }
+}
+
+// Of equal values the less noisy goes first, so that a run never ends between them.
+fn Score.comes_before(self, other: Score) -> Bool {
+  @value > other.value or (@value == other.value and @noise < other.noise)
 }

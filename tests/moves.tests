@@ -12,8 +12,13 @@ fn has_at_most(digits: Int, weight: F64) -> Bool {
 }
 
 // In each round, each weight that isn't frozen either moves to a best readable value, or has none
-// that gains enough.
-fn expect_best_moves(declared: [Signal], examples: [Query], options: Options) {
+// that gains enough. With `skips_blur`, it needn't match a weight near which rounding ties scores.
+fn expect_best_moves(
+  declared: [Signal],
+  examples: [Query],
+  options: Options,
+  skips_blur: Bool = false,
+) {
   found = tune(declared, examples, options)
   training =
     examples.filter(example => found.training.outcomes.any(each => each.query == example.id))
@@ -23,7 +28,9 @@ fn expect_best_moves(declared: [Signal], examples: [Query], options: Options) {
     for i, signal in declared {
       if signal.limit == :frozen { continue }
       enough = model.mean_quality(weights, training, options.cutoff) + F64(options.min_gain)
-      best = model.best_quality(weights, i, signal.limit, training, options.cutoff, options.digits)
+      best = model.best_quality(
+        weights, i, signal.limit, training, options.cutoff, options.digits, skips_blur,
+      )
       if found.steps.get(taken) is some(step)
           and step.round == round
           and step.signal == signal.name {
@@ -168,4 +175,37 @@ test "a gain isn't passed over for one that rounding only seems to offer" {
   real = query("real", [(0, [2.0, 1.0]), (1, [1.0, 0.0])])
   examples = [tied, Query { ..tied, id: "tied too" }, real]
   expect tuned_weight(examples, :free, Options {}) == -2.0
+}
+
+test "with tiny values beside large ones, no weight that's clear of rounding is better" (
+  declared: [SmallSignal; 3],
+  cutoff: SmallCutoff,
+  settings: Settings,
+) {
+  values = [0.0, 0.1 + 0.2 - 0.3, 1e-30, 0.5, 1.0]
+  examples = random_queries(settings.seed, 4, 3, (edit rng, _) => values[rng.below(values.size)])
+  expect_best_moves(signals_of(declared), examples, settings.options(cutoff), skips_blur: true)
+}
+
+test "a weight too large to gain doesn't hide a modest one that does" {
+  // `faint` is right above 1e30, where rounding ties the candidates of `even` and puts them wrong.
+  faint = query("faint", [(0, [1.0, 0.0]), (1, [0.0, 1e-30])])
+  even = query("even", [(0, [1.0, 1.0]), (1, [2.0, 1.0])])
+  plain = query("plain", [(0, [3.0, 0.0]), (1, [0.0, 1.0])])
+  examples = [faint, even, Query { ..even, id: "even too" }, plain]
+  expect tuned_weight(examples, each(:free, :helpful), Options {}) == 6.0
+
+  mirrored = examples.map(example => {
+    query(
+      example.id,
+      example.candidates.map(it => (it.grade, [it.values[0], -it.values[1]].map(x => x))),
+    )
+  })
+
+  expect tuned_weight(mirrored, :harmful, Options {}) == -6.0
+}
+
+test "a weight too small to break a tie doesn't hide a larger one that does" {
+  faint = query("faint", [(0, [1.0, 0.0]), (1, [1.0, 1e-30])])
+  expect tuned_weight([faint], :free, Options {}) == 3e15
 }
