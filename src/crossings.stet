@@ -11,6 +11,10 @@ pub table Direction | sign: F64 {
   down              | -1.0
 }
 
+// A weight keeps this far from a crossing, as a share of its size, since any closer it may be
+// rounding that decides who is ahead.
+pub const margin = 1e-9
+
 // The quality changes by `points` when the weight is `at` this distance from zero.
 pub data Change { at: F64, points: Int }
 
@@ -123,7 +127,15 @@ fn overtakes_at(lower: Line, upper: Line) -> F64? {
   // ties with both of theirs.
   lead = upper.base.value - lower.base.value
   if lead <= 0.0 { return none }
-  lead / (lower.slope.value - upper.slope.value)
+  speed = lower.slope.value - upper.slope.value
+  at = lead / speed
+
+  // Around the crossing the two are tied, and the lower grade is ahead. If the scores are large
+  // beside their difference, that reaches past the margin, so the trade comes early or late.
+  noise = upper.base.noise + lower.base.noise + at * (upper.slope.noise + lower.slope.noise)
+  reach = noise / speed
+  if lower.grade == upper.grade or not (reach > at * margin) { return at }
+  if lower.grade > upper.grade { at + reach } else { max(at - reach, 0.0) }
 }
 
 // Distances aren't negative, so their bits are in the same order as they are.

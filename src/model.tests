@@ -89,12 +89,13 @@ fn readable_weights(points: [F64], digits: Int) -> List<F64> {
   found
 }
 
-// Whether rounding ties two candidates whose scores aren't truly equal.
-fn is_blurred(weights: [F64], example: Query) -> Bool {
+// Whether rounding ties two candidates whose scores aren't truly equal, or that this signal sets
+// apart.
+fn is_blurred(weights: [F64], signal: Int, example: Query) -> Bool {
   example.candidates.any(a => example.candidates.any(b => {
     (a_bounds, b_bounds) = (score_bounds(weights, a), score_bounds(weights, b))
     is_tied = a_bounds.0 <= b_bounds.1 and b_bounds.0 <= a_bounds.1
-    is_tied and lead(weights, a, b) != 0.0
+    is_tied and (lead(weights, a, b) != 0.0 or a.values[signal] != b.values[signal])
   }))
 }
 
@@ -103,7 +104,7 @@ fn is_near_blur(weights: [F64], signal: Int, examples: [Query]) -> Bool {
   var trial = copy weights
   for factor in [0.049, 0.21, 1.0, 4.9, 21.0] {
     trial[signal] = weights[signal] * factor
-    if examples.any(example => is_blurred(trial, example)) { return true }
+    if examples.any(example => is_blurred(trial, signal, example)) { return true }
   }
 
   false

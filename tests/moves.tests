@@ -209,3 +209,31 @@ test "a weight too small to break a tie doesn't hide a larger one that does" {
   faint = query("faint", [(0, [1.0, 0.0]), (1, [1.0, 1e-30])])
   expect tuned_weight([faint], :free, Options {}) == 3e15
 }
+
+test "a large value that all the candidates share doesn't hide an interval" {
+  // Beside 2e7, the crossing at 0.2 comes out as 0.200000003, though the two still tie at 0.2.
+  examples = [
+    query("low", [(0, [0.0, 0.1, 0.0]), (1, [0.0, 0.0, 1.0])]),
+    query("high", [(1, [2e7, 0.0, 0.5]), (0, [2e7, -0.1, 1.0])]),
+  ]
+
+  declared = [
+    Signal { name: "date", start: 1.0, limit: :frozen },
+    Signal { name: "base", start: 1.0, limit: :frozen },
+    Signal { name: "x" },
+  ]
+
+  expect tune(declared, examples, Options { holdout: :percent(0) }).formula.weight("x") == 0.15
+}
+
+test "beside a large shared value, every move is a best one and none is missed" (
+  declared: [SmallSignal; 3],
+  cutoff: SmallCutoff,
+  settings: Settings,
+) {
+  examples = random_queries(settings.seed, 4, 3, (edit rng, signal) => {
+    if signal == 0 { 1e9 } else { F64(rng.below(7) - 3) }
+  })
+
+  expect_best_moves(signals_of(declared), examples, settings.options(cutoff))
+}
