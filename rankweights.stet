@@ -65,6 +65,12 @@ pub fn tune(signals: [Signal], queries: [Query], options: Options = Options {}) 
     identical(result.formula.weights, ascent.ascend(signals, divided.training, options).weights)
   }
 
+  // The queries that are named are held out, and no others.
+  claim if succeeds and options.holdout is :named(ids) {
+    (every trained in result.training.outcomes { not ids.has(trained.query) })
+      and (every evaluated in result.evaluated() { ids.has(evaluated.query) })
+  }
+
   // The queries that suffered are exactly those whose quality fell.
   claim if succeeds { result.lists_exactly_its_losses() }
 

@@ -35,6 +35,21 @@ pub fn split(queries: [Query], holdout: Holdout, seed: u64) -> Split fails Probl
     }
   }
 
+  // A side holds nothing but those queries, and none is counted twice.
+  claim if succeeds {
+    result.training.size + result.held_out.size == queries.count(query => query.is_informative())
+      and (every query in result.training { query.is_informative() and is_among(query, queries) })
+      and (every query in result.held_out { query.is_informative() and is_among(query, queries) })
+  }
+
+  // The queries that are named are held out, and no others.
+  claim if succeeds and holdout is :named(ids) {
+    (every trained in result.training { not ids.has(trained.id) })
+      and (every held in result.held_out { ids.has(held.id) })
+  }
+
+  claim if succeeds and holdout == :percent(0) { result.held_out.is_empty() }
+
   held_ids = match holdout {
     :percent(percent) => drawn_ids(queries, percent, seed)
     :named(ids) => named_ids(queries, ids)

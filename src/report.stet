@@ -3,7 +3,7 @@ import ./ascent { Step }
 import ./formula { Formula }
 import ./ndcg { Quality }
 import ./queries { Candidate }
-import ./results { Results, Setback, Side, is_a_loss_in, lists_all_losses }
+import ./results { Outcome, Results, Setback, Side, is_a_loss_in, lists_all_losses }
 
 pub data Report {
   start: Formula,
@@ -20,8 +20,13 @@ pub data Report {
   converged: Bool,
 }
 
+// The outcomes of the held-out queries, if there are any.
+pub spec fn Report.evaluated(self) -> [Outcome] {
+  if @held_out is some(evaluation) { evaluation.outcomes } else { [] }
+}
+
 pub spec fn Report.lists_exactly_its_losses(self) -> Bool {
-  held = if @held_out is some(evaluation) { evaluation.outcomes } else { [] }
+  held = @evaluated()
   lists_all_losses(@suffered, :training, @training.outcomes)
     and lists_all_losses(@suffered, :held_out, held)
     and every setback in @suffered {
