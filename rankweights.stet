@@ -71,6 +71,32 @@ pub fn tune(signals: [Signal], queries: [Query], options: Options = Options {}) 
       and (every evaluated in result.evaluated() { ids.has(evaluated.query) })
   }
 
+  // Each side's results are for that side's queries, in order.
+  claim if succeeds and holdout.split(queries, options.holdout, options.seed) returns divided {
+    results.are_for(result.training.outcomes, divided.training)
+      and results.are_for(result.evaluated(), divided.held_out)
+      and (result.held_out is none) == divided.held_out.is_empty()
+  }
+
+  // A query's quality is that of its own candidates under the two formulas.
+  claim if succeeds {
+    identical(result.start.weights, signals.map(signal => signal.start))
+  }
+
+  claim if succeeds {
+    every query in queries {
+      every outcome in result.training.outcomes + result.evaluated() {
+        if outcome.query == query.id {
+          outcome.before.units == ndcg.points(result.start.weights, query, options.cutoff)
+            and outcome.after.units == ndcg.points(result.formula.weights, query, options.cutoff)
+        }
+      }
+    }
+  }
+
+  claim if succeeds { result.training.has_true_means() }
+  claim if succeeds and result.held_out is some(evaluation) { evaluation.has_true_means() }
+
   // The queries that suffered are exactly those whose quality fell.
   claim if succeeds { result.lists_exactly_its_losses() }
 

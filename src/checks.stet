@@ -1,5 +1,5 @@
 // Refuses input that can't be tuned on, and says where the trouble is.
-import ./queries { Query }
+import ./queries { Query, has_distinct_ids }
 import ./signals { Signal, is_in_range, max_magnitude }
 
 // Where a candidate is in the input. Its position in the query counts from 0.
@@ -50,8 +50,12 @@ pub fn check_signals(signals: [Signal]) fails Problem {
 }
 
 pub fn check_queries(queries: [Query], signal_names: [Text]) fails Problem {
+  claim if succeeds { has_distinct_ids(queries) }
+
   var ids = Set<Text>()
-  for query in queries {
+  for at, query in queries {
+    invariant has_distinct_ids(queries[..at]), every seen in queries[..at] { ids.has(seen.id) }
+
     // The two parts would each be ranked alone, and count as two queries.
     if ids.has(query.id) { fail :duplicate_query(query.id) }
     ids.add(query.id)

@@ -15,3 +15,9 @@ pub fn Query.is_informative(self) -> Bool {
 
   @candidates.any(candidate => candidate.grade != @candidates[0].grade)
 }
+
+pub spec fn has_distinct_ids(queries: [Query]) -> Bool {
+  every i in 0..queries.size {
+    every j in 0..i { queries[i].id != queries[j].id }
+  }
+}

@@ -8,6 +8,16 @@ pub data Outcome { query: Text, before: Quality, after: Quality }
 // The mean quality of some queries, and the outcome for each, in the order that they were given.
 pub data Results { before: Quality, after: Quality, outcomes: List<Outcome> }
 
+pub spec fn Results.has_true_means(self) -> Bool {
+  not @outcomes.is_empty()
+    and @before.units == @outcomes.sum(outcome => outcome.before.units) / @outcomes.size
+    and @after.units == @outcomes.sum(outcome => outcome.after.units) / @outcomes.size
+}
+
+pub spec fn are_for(outcomes: [Outcome], queries: [Query]) -> Bool {
+  outcomes.size == queries.size and every i, query in queries { outcomes[i].query == query.id }
+}
+
 pub table Side | title: Str {
   training     | "training"
   held_out     | "held out"
@@ -47,7 +57,12 @@ pub fn Comparison.results(self, queries: [Query]) -> Results {
   claim result.before.units == ndcg.total_points(@start, queries, @cutoff) / queries.size
   claim result.after.units == ndcg.total_points(@tuned, queries, @cutoff) / queries.size
   claim result.outcomes.size == queries.size
-  claim every i, query in queries { result.outcomes[i].query == query.id }
+  claim result.has_true_means()
+  claim every i, query in queries {
+    result.outcomes[i].query == query.id
+      and result.outcomes[i].before.units == ndcg.points(@start, query, @cutoff)
+      and result.outcomes[i].after.units == ndcg.points(@tuned, query, @cutoff)
+  }
 
   before = ndcg.points_of_each(@start, queries, @cutoff)
   after = ndcg.points_of_each(@tuned, queries, @cutoff)
