@@ -99,6 +99,37 @@ pub fn tune(signals: [Signal], queries: [Query], options: Options = Options {}) 
 
   // The queries that suffered are exactly those whose quality fell.
   claim if succeeds { result.lists_exactly_its_losses() }
+  claim if succeeds {
+    every query in queries {
+      if query.is_informative() {
+        (any setback in result.suffered { setback.query == query.id })
+          == (ndcg.points(result.formula.weights, query, options.cutoff)
+            < ndcg.points(result.start.weights, query, options.cutoff))
+      }
+    }
+  }
+
+  // Each is listed with its own top candidates.
+  claim if succeeds {
+    every setback in result.suffered {
+      any query in queries {
+        query.id == setback.query
+          and identical(
+            setback.top_before,
+            results.top_candidates(result.start.weights, query, options.cutoff),
+          )
+          and identical(
+            setback.top_after,
+            results.top_candidates(result.formula.weights, query, options.cutoff),
+          )
+      }
+    }
+  }
+
+  // A query is skipped exactly if its candidates don't differ in grade.
+  claim if succeeds {
+    every query in queries { result.skipped.has(query.id) != query.is_informative() }
+  }
 
   names = signals.map(signal => signal.name)
   checks.check_signals(signals)

@@ -90,6 +90,13 @@ pub fn Comparison.setbacks(
 
   claim lists_all_losses(result, side, outcomes)
   claim every setback in result { setback.side == side and is_a_loss_in(setback, outcomes) }
+  claim every setback in result {
+    any i in 0..queries.size {
+      setback.query == outcomes[i].query
+        and identical(setback.top_before, top_candidates(@start, queries[i], @cutoff))
+        and identical(setback.top_after, top_candidates(@tuned, queries[i], @cutoff))
+    }
+  }
 
   var found = List<Setback>()
   for i, outcome in outcomes {
@@ -107,6 +114,11 @@ pub fn Comparison.setbacks(
   found
 }
 
-fn top_candidates(weights: [F64], query: Query, cutoff: Cutoff) -> List<Candidate> {
+pub fn top_candidates(weights: [F64], query: Query, cutoff: Cutoff) -> List<Candidate> {
+  claim result.size == min(cutoff, query.candidates.size)
+  claim every listed in result {
+    any candidate in query.candidates { identical(listed, candidate) }
+  }
+
   ndcg.top(weights, query, cutoff).map(at => query.candidates[at])
 }
