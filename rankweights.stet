@@ -63,6 +63,14 @@ pub fn tune(signals: [Signal], queries: [Query], options: Options = Options {}) 
 
   claim if succeeds and holdout.split(queries, options.holdout, options.seed) returns divided {
     identical(result.formula.weights, ascent.ascend(signals, divided.training, options).weights)
+      and identical(result.steps, ascent.ascend(signals, divided.training, options).steps)
+  }
+
+  // It has only converged if the search finds nothing more for any weight.
+  claim if succeeds and holdout.split(queries, options.holdout, options.seed) returns divided {
+    if result.converged {
+      ascent.are_settled(signals.size, signals, result.formula.weights, divided.training, options)
+    }
   }
 
   // The queries that are named are held out, and no others.

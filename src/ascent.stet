@@ -22,12 +22,37 @@ pub spec fn keeps_limits(signals: [Signal], weights: [F64]) -> Bool {
   }
 }
 
+// Of the first `count` weights, none that's free to move has a value that gains more than min_gain,
+// as far as a search with the caller's cutoff and digits can tell.
+pub spec fn are_settled(
+  count: Int,
+  signals: [Signal],
+  weights: [F64],
+  training: [Query],
+  options: Options,
+) -> Bool {
+  to_beat =
+    ndcg.total_points(weights, training, options.cutoff) + options.min_gain.units * training.size
+  every i, signal in signals {
+    if i < count and signal.limit != :frozen {
+      Int.min_value() <= to_beat <= Int.max_value()
+        and line_search.find_move(
+          weights, i, signal.limit, training, options.cutoff, options.digits, to_beat,
+        ) is none
+    }
+  }
+}
+
 pub fn ascend(signals: [Signal], training: [Query], options: Options) -> Ascent {
   require not training.is_empty(), signals.all(signal => signal.allows(signal.start))
 
   claim keeps_limits(signals, result.weights)
   claim ndcg.total_points(result.weights, training, options.cutoff)
     >= ndcg.total_points(starts(signals), training, options.cutoff)
+
+  claim if result.converged {
+    are_settled(signals.size, signals, result.weights, training, options)
+  }
 
   var weights = starts(signals), steps = List<Step>()
   var points = ndcg.total_points(weights, training, options.cutoff)
@@ -37,6 +62,10 @@ pub fn ascend(signals: [Signal], training: [Query], options: Options) -> Ascent 
     for i, signal in signals {
       invariant points == ndcg.total_points(weights, training, options.cutoff)
         and points >= start_points
+      invariant steps.size >= steps_before
+      invariant if steps.size == steps_before {
+        are_settled(i, signals, weights, training, options)
+      }
 
       if signal.limit == :frozen { continue }
       to_beat = points + options.min_gain.units * training.size
