@@ -44,6 +44,12 @@ pub type Place = checks.Place
 // same arguments always give the same report.
 pub fn tune(signals: [Signal], queries: [Query], options: Options = Options {}) -> Report
     fails Problem {
+  // Bad input is refused, and good input is accepted if it can be divided.
+  claim succeeds
+    == (checks.are_good_signals(signals)
+      and checks.are_good_queries(queries, signals.size)
+      and holdout.split(queries, options.holdout, options.seed) succeeds)
+
   // The limits are kept.
   claim if succeeds { ascent.keeps_limits(signals, result.formula.weights) }
 

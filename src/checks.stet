@@ -33,13 +33,41 @@ pub Problem is Shown {
 
 fn describe(place: Place) -> Text { "candidate {place.position} of query {place.query}" }
 
+spec fn is_usable(number: F64) -> Bool { -1e100 <= number <= 1e100 }
+
+// What the README asks of the signals.
+pub spec fn are_good_signals(signals: [Signal]) -> Bool {
+  every i, signal in signals {
+    is_usable(signal.start)
+      and (if signal.limit == :helpful { signal.start >= 0.0 })
+      and (if signal.limit == :harmful { signal.start <= 0.0 })
+      and (every j in 0..i { signals[j].name != signal.name })
+  }
+}
+
+// What it asks of the queries.
+pub spec fn are_good_queries(queries: [Query], signal_count: Int) -> Bool {
+  has_distinct_ids(queries) and every query in queries {
+    every candidate in query.candidates {
+      candidate.values.size == signal_count and every value in candidate.values { is_usable(value) }
+    }
+  }
+}
+
 pub fn check_signals(signals: [Signal]) fails Problem {
+  claim succeeds == are_good_signals(signals)
   claim if succeeds {
     every signal in signals { signal.allows(signal.start) }
   }
 
   var names = Set<Text>()
-  for signal in signals {
+  for at, signal in signals {
+    invariant are_good_signals(signals[..at])
+    invariant every seen in signals[..at] { names.has(seen.name) }
+    invariant every name in names {
+      any j in 0..at { signals[j].name == name }
+    }
+
     if names.has(signal.name) { fail :duplicate_signal(signal.name) }
     names.add(signal.name)
     if not is_in_range(signal.start) { fail :start_out_of_range(signal.name) }
@@ -50,11 +78,15 @@ pub fn check_signals(signals: [Signal]) fails Problem {
 }
 
 pub fn check_queries(queries: [Query], signal_names: [Text]) fails Problem {
-  claim if succeeds { has_distinct_ids(queries) }
+  claim succeeds == are_good_queries(queries, signal_names.size)
 
   var ids = Set<Text>()
   for at, query in queries {
-    invariant has_distinct_ids(queries[..at]), every seen in queries[..at] { ids.has(seen.id) }
+    invariant are_good_queries(queries[..at], signal_names.size)
+    invariant every seen in queries[..at] { ids.has(seen.id) }
+    invariant every id in ids {
+      any j in 0..at { queries[j].id == id }
+    }
 
     // The two parts would each be ranked alone, and count as two queries.
     if ids.has(query.id) { fail :duplicate_query(query.id) }

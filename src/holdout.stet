@@ -50,6 +50,16 @@ pub fn split(queries: [Query], holdout: Holdout, seed: u64) -> Split fails Probl
 
   claim if succeeds and holdout == :percent(0) { result.held_out.is_empty() }
 
+  // Named queries are only refused if one is unknown, or they leave nothing to train on.
+  claim if holdout is :named(ids) {
+    succeeds
+      == ((every id in ids {
+        any query in queries { query.id == id }
+      }) and (any query in queries { query.is_informative() and not ids.has(query.id) }))
+  }
+
+  claim if holdout == :percent(0) { succeeds == queries.any(query => query.is_informative()) }
+
   held_ids = match holdout {
     :percent(percent) => drawn_ids(queries, percent, seed)
     :named(ids) => named_ids(queries, ids)
