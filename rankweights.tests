@@ -72,6 +72,33 @@ test "with no options, a fifth is held out and ten places count" {
   expect (found.training.outcomes + held).count(outcome => outcome.after > 0) == 50
 }
 
+test "the seed picks the held-out queries" {
+  examples = List.filled_by(50, q => query("q{q}", [(1, [1.0, 0.0]), (0, [0.0, 1.0])]))
+  expect tune(title_and_fresh, examples, Options { seed: 1 }).held_out
+    != tune(title_and_fresh, examples, Options { seed: 2 }).held_out
+}
+
+test "the page lists every loss with its top grades, and counts no unchanged query" {
+  examples = [
+    query("news", [(0, [2.0, 0.0]), (1, [1.0, 1.0])]),
+    query("same", [(1, [2.0, 1.0]), (0, [1.0, 1.0])]),
+    query("a", [(3, [2.0, 0.0]), (2, [1.0, 1.0])]),
+    query("b", [(3, [2.0, 0.0]), (0, [1.0, 1.0])]),
+    query("c", [(3, [2.0, 0.0]), (1, [1.0, 1.0])]),
+  ]
+
+  page = "{tune(title_and_fresh, examples, Options { holdout: :named(["a", "b", "c"]) })}"
+  expect page.ends_with("""
+    training        2  0.8155  1.0000       1      0
+    held out        3  1.0000  0.7803       0      3
+
+    got worse  side      before   after  top grades before  top grades after
+    b          held out  1.0000  0.6309  3 0                0 3
+    c          held out  1.0000  0.7967  3 1                1 3
+    a          held out  1.0000  0.9134  3 2                2 3
+    """)
+}
+
 test "a setback lists as many candidates as the cutoff counts" {
   // Two queries gain from a weight that turns the long one upside down.
   long = query("long", List.filled_by(14, i => (u8(14 - i), [F64(-i), F64(i)].map(x => x))))

@@ -46,3 +46,17 @@ test "a message says where the trouble is" {
   expect "{problem}"
     == "the value of clicks for candidate 4 of query tea isn't a number between -1e+100 and 1e+100"
 }
+
+fn message(problem: Problem) -> Text { "{problem}" }
+
+test message {
+  :duplicate_signal("a")     => "two signals are named a"
+  :start_out_of_range("a")   => "the starting weight of a isn't a number between -1e+100 and 1e+100"
+  :start_has_wrong_sign("a") => "the starting weight of a breaks its sign limit"
+  :duplicate_query("q")      => "two queries have the id q: put all of its candidates in one"
+  :unknown_query("q")        => "query q is to be held out, but no query has that id"
+  :too_few_queries           => "there are too few queries whose candidates differ in grade"
+}
+
+expect message(:wrong_value_count(Place { query: "q", position: 2 }))
+  == "candidate 2 of query q doesn't have one value for each signal"

@@ -8,6 +8,6 @@ test "a formula reads as a sum" {
 
 test "it scores values, and finds a weight by name" {
   formula = abc([2.0, -0.5, 0.0])
-  expect formula.score([3.0, 4.0, 9.0]) == 4.0
+  expect formula.score([3.0, 4.0, 9.0]) == 4.0 and formula.score([0.0, 4.0, 9.0]) == -2.0
   expect formula.weight("b") == -0.5 and formula.weight("d") is none
 }

@@ -14,6 +14,7 @@ test "a percentage is rounded, and leaves a query on each side" {
   expect held_ids(numbered(100), 20).size == 20
   expect held_ids(numbered(13), 20).size == 3
   expect held_ids(numbered(12), 20).size == 2
+  expect held_ids(numbered(10), 25).size == 3
   expect held_ids(numbered(2), each(1, 99)).size == 1
   expect held_ids(numbered(1), 0).size == 0
 }
@@ -37,6 +38,7 @@ test "queries with nothing to rank are on neither side, and don't count toward t
 
 test "another seed draws other queries" {
   expect held_ids(numbered(100), 20, 1) != held_ids(numbered(100), 20, 2)
+  expect held_ids(numbered(100), 20, 0) != held_ids(numbered(100), 20, u64(1) << each(0..64))
 }
 
 test "the draw ignores order, and a new query moves at most one old one" (

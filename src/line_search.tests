@@ -51,6 +51,11 @@ test "crossings that only rounding sets apart have no interval between them" {
   expect search([wants_above(0.3 - 1e-15), wants_below(0.3 + 1e-15)], digits: 15).points == full
 }
 
+test "a weight stays a billionth from a crossing, and no further" {
+  expect search([wants_above(1.0 - 2e-9), wants_below(1.0 + 2e-9)]).weight == 1.0
+  expect search([wants_above(1.0 - 5e-10), wants_below(1.0 + 5e-10)]).points == full
+}
+
 test "a weight can't break a tie by how it's rounded" {
   // The first two candidates tie at any weight, but 0.9 + 6 - 9 rounds higher than 0.9 - 3.
   rows: List<(u8, List<F64>)> = [

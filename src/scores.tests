@@ -21,3 +21,16 @@ test "two scores that are tied with a third are tied with each other" {
   (low, high) = (Score { value: 1.0, noise: 0.0 }, Score { value: 2.0, noise: 0.0 })
   expect ranking([low, high, Score { value: 1.5, noise: 0.5 }]) == [0, 1, 2]
 }
+
+// Each run of tied scores is marked by being put in the order that it was given.
+fn direct_ranking(scores: [Score]) -> List<Int> {
+  var order = List.filled_by(scores.size, i => i)
+  rank_directly(edit order, at => scores[at], (edit tied) => tied.sort())
+  order
+}
+
+test "ranked directly, scores don't tie through a third, and equal values always tie" {
+  (high, wide) = (Score { value: 2.0, noise: 0.0 }, Score { value: 1.5, noise: 0.5 })
+  expect direct_ranking([Score { value: 1.0, noise: 0.0 }, wide, high]) == [1, 2, 0]
+  expect direct_ranking([wide, Score { ..wide, noise: 0.0 }, high]) == [2, 0, 1]
+}

@@ -208,6 +208,27 @@ test "a weight too large to gain doesn't hide a modest one that does" {
 test "a weight too small to break a tie doesn't hide a larger one that does" {
   faint = query("faint", [(0, [1.0, 0.0]), (1, [1.0, 1e-30])])
   expect tuned_weight([faint], :free, Options {}) == 3e15
+
+  fainter = query("fainter", [(0, [1.0, 0.0]), (1, [1.0, 1e-114])])
+  expect tuned_weight([fainter], :free, Options {}) == 3e99
+}
+
+test "where rounding spoils the best weight, the others are still searched in full" {
+  // A weight of 1e16 or more would suit `faint`, but costs both of the `even` queries.
+  even = query("even", [(0, [1.0, 1.0]), (1, [2.0, 1.0])])
+  faint = query("faint", [(0, [1.0, 0.0]), (1, [0.0, 1e-30])])
+  lure = [faint, Query { ..faint, id: "faint too" }, even, Query { ..even, id: "even too" }]
+  expect tuned_weight(lure, :free, Options { min_gain: 0 }) == 0.0
+  expect tuned_weight(lure + window(0.95, 1.05), :free, Options { digits: 1 }) == 1.0
+  expect tuned_weight(lure + window(1e-9, 3e-9), :free, Options {}) == 2e-9
+}
+
+test "a weight that falls short of its promise loses a tie with zero" {
+  faint = query("faint", [(0, [1.0, 0.0]), (1, [1.0, 1e-300])])
+  wants_less = query("less", [(1, [1.0, 0.0]), (0, [0.0, 1.0])])
+  declared = [Signal { name: "base", start: 1.0, limit: :frozen }, Signal { name: "x", start: 9.0 }]
+  expect tune(declared, [faint, wants_less], Options { holdout: :percent(0) }).formula.weights
+    == [1.0, 0.0]
 }
 
 test "a large value that all the candidates share doesn't hide an interval" {
