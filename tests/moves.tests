@@ -221,6 +221,9 @@ test "where rounding spoils the best weight, the others are still searched in fu
   expect tuned_weight(lure, :free, Options { min_gain: 0 }) == 0.0
   expect tuned_weight(lure + window(0.95, 1.05), :free, Options { digits: 1 }) == 1.0
   expect tuned_weight(lure + window(1e-9, 3e-9), :free, Options {}) == 2e-9
+
+  // Any weight from 1e-5 to 1e14 is as good, so it takes one near 1.
+  expect tuned_weight(lure + window(1e-5, 1e14), :free, Options {}) == 3.0
 }
 
 test "a weight that falls short of its promise loses a tie with zero" {
