@@ -8,6 +8,12 @@
 - **What if the best interval is too narrow for a readable weight?** Readability wins. The search
   takes the best interval that holds a number of three significant digits, or as many as are asked
   for.
+- **Does rule 6 have to hold where rounding ties scores?** With values such as 1e-30 beside 1, some
+  weights are so large or so small that different scores tie, and quality then changes where no
+  candidates cross. Measuring every readable weight there would take far too long. So if the best
+  interval's weight falls short, the most promising weight of each power of ten is measured, and the
+  best of those wins. A better weight within a factor of 20 of such ties can still be missed, even
+  when tuning says that it converged.
 - **When are two queries the same one?** When their ids are equal, byte for byte. "Shoes" and "shoes"
   are two queries, and may land on different sides.
 
@@ -27,7 +33,7 @@
 - Weights are tried in the order that their signals were declared, and another order may end at
   another formula. The order of the queries and of their candidates doesn't affect the formula.
 - Of equally good values, a weight that moves takes zero, or else the nearest. One that never moves
-  keeps all of its digits.
+  keeps all of its digits. Where rounding spoils the best interval, it takes one near 1 in size.
 - A weight that moves stays a billionth of its size away from any crossing that changes the quality.
 - A held-out percentage is rounded to whole queries, and above 0 it leaves at least one on each side.
   The draw goes by a hash of each id, so adding a query moves at most one other between the sides.

@@ -80,23 +80,41 @@ named in `holdout` doesn't exist, or there's nothing left to train on.
 
 With a dozen signals, 10,000 queries of 100 candidates take about 8 seconds on four cores, and 450 MB
 (bench/main.stet). Time and memory grow with the pairs of a query's candidates that could reach the
-top, so a deep cutoff on long lists costs much more.
+top, so a deep cutoff on long lists costs much more. A signal whose values span more than 15 powers
+of ten, as a saturated probability's do, can take two or three times as long.
 
 ## What's proved
-For every call of `tune` that returns a report:
+These hold for every call of `tune` that ends without a panic. "Quality" here is the package's own
+measure, and that it's NDCG is only tested.
 - Training quality with the tuned weights is no lower than with the starting ones. That holds because
   each move is measured before it's kept.
 - A helpful signal's weight isn't negative, a harmful one's isn't positive, and a frozen one is
   exactly as it was given.
-- No query's id is in both the training and the held-out results. Each query whose grades differ goes
-  whole to one side, and the weights are worked out from the training side alone.
-- `suffered` has each query whose reported quality fell, and no other.
+- Each of your queries whose grades differ goes whole to one side, and the sides hold nothing else.
+  The other queries are in `skipped`.
+- With `:named`, the held-out queries are exactly the named ones that aren't skipped. With
+  `:percent(0)` there are none.
+- The weights and the steps are worked out from the training side alone. `training` reports that
+  side, `held_out` reports the other, and no id is in both.
+- A query's `before` and `after` are the quality of its own candidates, at your cutoff, with your
+  starting weights and with the tuned ones. A side's `before` and `after` are their means, rounded
+  down to nine places.
+- `suffered` has each query whose quality fell, and no other. Each lists as many of that query's own
+  candidates as the cutoff counts. That they're the top ones is only tested.
+- If `converged` is true, the search finds no move that gains more than `min_gain` for any weight
+  that isn't frozen, with your limits, cutoff and digits. That it misses none is only tested.
+- Bad names, ids, counts and numbers are refused, as listed above. Other input is accepted if its
+  queries can be divided. With `:named` or `:percent(0)`, they can be just when each named query
+  exists and one is left to train on. For other percentages that's only tested.
 
 ## What's only tested
-- That the quality which is measured and reported is NDCG, against its formula and a plain model.
-- That a move takes the best interval, against a search of every crossing in exact arithmetic, and
-  that its weight is round.
-- That good input is accepted and bad input refused, and that `tune` doesn't panic on any floats.
-- The size and stability of the held-out share, the order of `suffered`, its lists of top candidates,
-  and the printed page.
+- That the quality which is measured and reported is NDCG, and that a setback's lists are the top of
+  each ranking, against the formula and a plain model.
+- That each move is a best one within its limit and digits, that no move is missed, and that `steps`
+  lead from the start to the result. Whole calls are replayed against a search of every crossing.
+  Where values span more than 15 powers of ten, a move isn't compared with weights near which
+  rounding ties scores, and may be worse than one of those (NOTES.md).
+- Which `Problem` a refusal names, its message, and that `tune` doesn't panic on any floats.
+- The defaults, the size and stability of the held-out share, the order of `suffered`, the names in a
+  formula, `weight` and `score`, and the printed page.
 - That on large made-up data, held-out quality comes within 0.01 of the formula behind the grades.
