@@ -261,3 +261,10 @@ test "beside a large shared value, every move is a best one and none is missed" 
 
   expect_best_moves(signals_of(declared), examples, settings.options(cutoff))
 }
+
+test "a weight may sit where candidates of one grade trade places" {
+  // At 2, the third candidate of `alike` passes two twins, which changes nothing.
+  alike = query("alike", [(1, [2.0, 0.0]), (1, [2.0, 0.0]), (1, [0.0, 1.0]), (0, [-1.0, 0.0])])
+  expect tuned_weight(window(1.5, 2.5) + [alike], :free, Options { digits: 1 }) == 2.0
+  expect tuned_weight(window(1.995, 2.005) + [alike], :free, Options {}) == 2.0
+}
