@@ -74,19 +74,32 @@ fn next_readable(distance: F64, digits: Int) -> F64 {
   F64.from_decimal(units + 1, exponent)
 }
 
-// Zero, and a readable weight from each interval between crossings that has room for one.
-fn readable_weights(points: [F64], digits: Int) -> List<F64> {
+// Zero, and the next readable weight past each crossing, unless `is_allowed` refuses it.
+fn readable_weights(points: [F64], digits: Int, is_allowed: fn(F64) -> Bool) -> List<F64> {
   var found: List<F64> = [0.0]
   for sign in [1.0, -1.0] {
     distances = points.map(at => sign * at).filter(distance => distance > 0.0)
     nearest = distances.min_by(distance => distance) else 1.0
     for distance in distances + [nearest / 10.0] {
       weight = sign * next_readable(distance * (1.0 + 2e-9), digits)
-      if points.all(at => (weight - at).abs() > weight.abs() * 2e-9) { found.push(weight) }
+      if is_allowed(weight) { found.push(weight) }
     }
   }
 
   found
+}
+
+// Whether every query has the same quality at this weight as a hair to either side of it.
+fn is_steady(weights: [F64], signal: Int, weight: F64, examples: [Query], cutoff: Int) -> Bool {
+  examples.all(example => {
+    [below, at, above] = [1.0 - 2e-9, 1.0, 1.0 + 2e-9].map(factor => {
+      var trial = copy weights
+      trial[signal] = weight * factor
+      quality(trial, example, cutoff)
+    }) else panic("there are three factors")
+
+    below == at and at == above
+  })
 }
 
 // Whether rounding ties two candidates whose scores aren't truly equal, or that this signal sets
@@ -120,8 +133,15 @@ pub fn best_quality(
   digits: Int,
   skips_blur: Bool,
 ) -> F64 {
+  // A weight has to keep clear of a crossing, unless that crossing changes no query's quality.
+  points = crossings(weights, signal, examples)
+  allowed = readable_weights(points, digits, weight => {
+    points.all(at => (weight - at).abs() > weight.abs() * 2e-9)
+      or is_steady(weights, signal, weight, examples, cutoff)
+  })
+
   var trial = copy weights, best = 0.0
-  for weight in readable_weights(crossings(weights, signal, examples), digits) {
+  for weight in allowed {
     if (limit == :helpful and weight < 0.0) or (limit == :harmful and weight > 0.0) { continue }
     trial[signal] = weight
     reached = mean_quality(trial, examples, cutoff)

@@ -1,7 +1,9 @@
 // Replays whole calls of `tune`, and checks each weight's turn against a search of every crossing.
 import random
 import rankweights { Limit, Options, Query, Signal, tune }
-import /src/helpers { SmallCutoff, SmallSignal, SmallTable, queries_of, query, signals_of }
+import /src/helpers {
+  SmallCutoff, SmallGrade, SmallSignal, SmallTable, SmallValue, queries_of, query, signals_of,
+}
 import /src/model
 
 // The package counts in billionths, and the model doesn't round.
@@ -267,4 +269,28 @@ test "a weight may sit where candidates of one grade trade places" {
   alike = query("alike", [(1, [2.0, 0.0]), (1, [2.0, 0.0]), (1, [0.0, 1.0]), (0, [-1.0, 0.0])])
   expect tuned_weight(window(1.5, 2.5) + [alike], :free, Options { digits: 1 }) == 2.0
   expect tuned_weight(window(1.995, 2.005) + [alike], :free, Options {}) == 2.0
+}
+
+type Digit = Int where 1 <= it <= 9
+data Passer { grade: SmallGrade, height: SmallHeight, slope: SmallValue }
+type SmallHeight = Int where 0 <= it <= 1
+type Crowd = List<Passer> where it.size <= 8
+
+test "where many candidates meet at the only good weight, it's taken if that costs nothing" (
+  crowd: Crowd,
+  digit: Digit,
+  cutoff: SmallCutoff,
+) {
+  // All the candidates of one height meet at this weight, but for rounding.
+  meeting = F64(digit) / 10.0
+  rows = crowd.map(passer => {
+    slope = F64(passer.slope)
+    (u8(passer.grade), [F64(passer.height) - slope * meeting, slope].map(x => x))
+  })
+
+  // The last candidate is always at the bottom, so that a crowd of one grade isn't skipped.
+  crowded = query("crowd", rows + [(u8(4), [-99.0, 0.0].map(x => x))])
+  declared = [Signal { name: "base", start: 1.0, limit: :frozen }, Signal { name: "x" }]
+  examples = window(meeting - 0.04, meeting + 0.04) + [crowded]
+  expect_best_moves(declared, examples, Options { holdout: :percent(0), cutoff, digits: 1 })
 }
