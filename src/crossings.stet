@@ -11,10 +11,6 @@ pub table Direction | sign: F64 {
   down              | -1.0
 }
 
-// A weight keeps this far from a crossing, as a share of its size, since any closer it may be
-// rounding that decides who is ahead.
-pub const margin = 1e-9
-
 // The quality changes by `points` when the weight is `at` this distance from zero.
 pub data Change { at: F64, points: Int }
 
@@ -24,9 +20,49 @@ pub data Profile { first_points: Int, changes: List<Change> }
 // A candidate's score is base + slope * distance.
 type Line { base: Score, slope: Score, grade: u8 }
 
-// One line overtakes another. Both are named by their places in the ranking at zero.
-type Crossing { at: F64, rising: Int, falling: Int }
+// A line's rivals are the lines of other grades. When the weight is `at` this distance, one more of
+// them is above it, or one fewer. The line is named by its place in the ranking at zero.
+type Crossing { at: F64, line: Int, step: Int }
 
+// Lines of one grade can trade places without changing the quality, so their order isn't followed.
+// The nth best of a grade is behind n of its own, and behind the nth smallest count of rivals.
+type Standings {
+  // For each line, how many rivals are above it.
+  rivals_above: List<Int>,
+  // For each grade, those counts for its lines, smallest first.
+  by_grade: List<List<Int>>,
+}
+
+fn Standings.new(ranked: [Line]) -> Standings {
+  var rivals_above = List<Int>(), by_grade = List<List<Int>>()
+  for place, line in ranked {
+    by_grade.grow_to(Int(line.grade) + 1, [])
+    count = place - by_grade[line.grade].size
+    rivals_above.push(count)
+    by_grade[line.grade].push(count)
+  }
+
+  Standings { rivals_above, by_grade }
+}
+
+// Follows a crossing, and returns how much more the lines of that grade now earn.
+fn Standings.shift(edit self, crossing: Crossing, grade: u8, yardstick: Yardstick) -> Int {
+  count = @rivals_above[crossing.line]
+  @rivals_above[crossing.line] += crossing.step
+
+  // Of the lines with this count, the last one falls or the first one rises, which keeps the order.
+  edit counts = @by_grade[grade]
+  nth = if crossing.step > 0 {
+    counts.partition_point(each => each <= count) - 1
+  } else {
+    counts.partition_point(each => each < count)
+  }
+
+  counts[nth] += crossing.step
+  yardstick.gain(grade, nth + counts[nth]) - yardstick.gain(grade, nth + count)
+}
+
+// No weight is taken near a change, so the profile only has one where the quality really differs.
 pub fn profile(
   weights: [F64],
   signal: Int,
@@ -36,30 +72,24 @@ pub fn profile(
 ) -> Profile {
   yardstick = Yardstick(query, cutoff)
   lines = contenders(ranked_lines(weights, signal, direction, query), cutoff)
-  var places = List.filled_by(lines.size, i => i), gain = 0
+  var standings = Standings(lines), gain = 0
   for place, line in lines { gain += yardstick.gain(line.grade, place) }
   first_points = yardstick.points(gain)
 
-  // A line's place is the count of lines above it, so crossings at one point can come in any order.
   var changes = List<Change>(), points = first_points
-  for crossing in crossings(lines) {
-    change = shift(edit places[crossing.rising], -1, lines[crossing.rising].grade, yardstick)
-      + shift(edit places[crossing.falling], 1, lines[crossing.falling].grade, yardstick)
-    if change == 0 { continue }
-    gain += change
+  all = crossings(lines)
+  for together in all.chunks_by(crossing => crossing.at) {
+    for crossing in together {
+      gain += standings.shift(crossing, lines[crossing.line].grade, yardstick)
+    }
+
     next_points = yardstick.points(gain)
-    changes.push(Change { at: crossing.at, points: next_points - points })
+    if next_points == points { continue }
+    changes.push(Change { at: together[0].at, points: next_points - points })
     points = next_points
   }
 
   Profile { first_points, changes }
-}
-
-// Moves a candidate, and returns how much more it now earns.
-fn shift(edit place: Int, step: Int, grade: u8, yardstick: Yardstick) -> Int {
-  before = yardstick.gain(grade, place)
-  place += step
-  yardstick.gain(grade, place) - before
 }
 
 // Returns the lines as they rank just past zero. Lines that only rounding sets apart go lowest
@@ -105,12 +135,15 @@ fn contenders(ranked: [Line], cutoff: Cutoff) -> List<Line> {
 
 fn is_flatter(a: F64, b: F64) -> Bool { a < b }
 
-// Returns every crossing, nearest to zero first.
+// Returns every crossing of two rivals, once for each of them, nearest to zero first.
 fn crossings(ranked: [Line]) -> List<Crossing> {
   var found = List<Crossing>()
   for rising, lower in ranked {
     for falling, upper in ranked[..rising] {
-      if overtakes_at(lower, upper) is some(at) { found.push(Crossing { at, rising, falling }) }
+      if lower.grade == upper.grade { continue }
+      at = overtakes_at(lower, upper) else continue
+      found.push(Crossing { at, line: rising, step: -1 })
+      found.push(Crossing { at, line: falling, step: 1 })
     }
   }
 
@@ -125,17 +158,17 @@ fn overtakes_at(lower: Line, upper: Line) -> F64? {
 
   // Of two lines that are tied at zero the steeper is above already, unless a third line's slope
   // ties with both of theirs.
-  lead = upper.base.value - lower.base.value
-  if lead <= 0.0 { return none }
-  speed = lower.slope.value - upper.slope.value
-  at = lead / speed
+  if lower.base.value >= upper.base.value { return none }
 
-  // Around the crossing the two are tied, and the lower grade is ahead. If the scores are large
-  // beside their difference, that reaches past the margin, so the trade comes early or late.
-  noise = upper.base.noise + lower.base.noise + at * (upper.slope.noise + lower.slope.noise)
-  reach = noise / speed
-  if lower.grade == upper.grade or not (reach > at * margin) { return at }
-  if lower.grade > upper.grade { at + reach } else { max(at - reach, 0.0) }
+  // Around the crossing the two are tied, and the lower grade is ahead. So a better line passes
+  // where the tie ends, and a worse one where it begins. Where many lines meet, that puts every
+  // loss before every gain, however their crossings are rounded.
+  if lower.grade > upper.grade {
+    (upper.base.highest() - lower.base.lowest()) / (lower.slope.lowest() - upper.slope.highest())
+  } else {
+    lead = max(upper.base.lowest() - lower.base.highest(), 0.0)
+    lead / (lower.slope.highest() - upper.slope.lowest())
+  }
 }
 
 // Distances aren't negative, so their bits are in the same order as they are.

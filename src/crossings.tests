@@ -3,10 +3,10 @@ import ./helpers { SmallCutoff, SmallRows, SmallValue, floats, queries_of, query
 const full = ndcg.full_points
 
 test "the quality changes where two candidates trade places" {
-  // The scores are 3 and 2 * weight.
+  // The scores are 3 and 2 * weight. They tie around 1.5, and the change comes where the tie ends.
   pair = query("q", [(0, [3.0, 0.0]), (1, [0.0, 2.0])])
   expect profile([1.0, 9.0], 1, :up, pair, 1)
-    == Profile { first_points: 0, changes: [Change { at: 1.5, points: full }] }
+    == Profile { first_points: 0, changes: [Change { at: 1.5000000000000013, points: full }] }
   expect profile([1.0, 9.0], 1, :down, pair, 1) == Profile { first_points: 0, changes: [] }
 }
 

@@ -1,6 +1,6 @@
 // Finds the best value for one weight while the others stay put.
 import parallel
-import ./crossings { Change, Direction, margin }
+import ./crossings { Change, Direction }
 import ./ndcg { Cutoff }
 import ./queries { Query }
 import ./readable { Digits }
@@ -12,6 +12,10 @@ pub data Proposal { weight: F64, points: Int }
 
 // Between these two distances from zero, the queries get this many points in total.
 type Interval { low: F64, high: F64, points: Int }
+
+// A weight keeps this far from a crossing, as a share of its size, since any closer it may be
+// rounding that decides who is ahead.
+const margin = 1e-9
 
 // The powers of ten from the smallest F64 up to max_magnitude.
 const min_exponent = -323

@@ -23,8 +23,8 @@ pub fn term(value: F64, term_count: Int) -> Score {
 
 fn noise_of(magnitude: F64, term_count: Int) -> F64 { magnitude * F64(term_count) * F64.epsilon() }
 
-fn Score.lowest(self) -> F64 { @value - @noise }
-fn Score.highest(self) -> F64 { @value + @noise }
+pub fn Score.lowest(self) -> F64 { @value - @noise }
+pub fn Score.highest(self) -> F64 { @value + @noise }
 
 // Whether it's higher by more than rounding could explain.
 pub fn Score.is_above(self, other: Score) -> Bool { @lowest() > other.highest() }
