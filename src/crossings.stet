@@ -33,15 +33,14 @@ type Standings {
   by_grade: List<List<Int>>,
 }
 
-fn Standings.new(ranked: [Line]) -> Standings {
-  var rivals_above = List<Int>(), by_grade = List<List<Int>>()
-  for place, line in ranked {
+fn Standings.new(lines: [Line], take rivals_above: List<Int>) -> Standings {
+  var by_grade = List<List<Int>>()
+  for i, line in lines {
     by_grade.grow_to(Int(line.grade) + 1, [])
-    count = place - by_grade[line.grade].size
-    rivals_above.push(count)
-    by_grade[line.grade].push(count)
+    by_grade[line.grade].push(rivals_above[i])
   }
 
+  for edit counts in by_grade { counts.sort() }
   Standings { rivals_above, by_grade }
 }
 
@@ -72,13 +71,22 @@ pub fn profile(
 ) -> Profile {
   yardstick = Yardstick(query, cutoff)
   lines = contenders(ranked_lines(weights, signal, direction, query), cutoff)
-  var standings = Standings(lines), gain = 0
+  var gain = 0
   for place, line in lines { gain += yardstick.gain(line.grade, place) }
   first_points = yardstick.points(gain)
 
-  var changes = List<Change>(), points = first_points
-  all = crossings(lines)
-  for together in all.chunks_by(crossing => crossing.at) {
+  var crossings = List<Crossing>(), rivals_above = List<Int>()
+  for place, line in lines {
+    // An irrelevant candidate earns nothing in any place.
+    rivals_above.push(
+      if line.grade == 0 { 0 } else { follow(lines, place, cutoff, edit crossings) }
+    )
+  }
+
+  crossings.sort_by_int(crossing => distance_key(crossing.at))
+
+  var standings = Standings(lines, rivals_above), changes = List<Change>(), points = first_points
+  for together in crossings.chunks_by(crossing => crossing.at) {
     for crossing in together {
       gain += standings.shift(crossing, lines[crossing.line].grade, yardstick)
     }
@@ -119,37 +127,59 @@ fn ranked_lines(weights: [F64], signal: Int, direction: Direction, query: Query)
 fn contenders(ranked: [Line], cutoff: Cutoff) -> List<Line> {
   var kept = List<Line>(), steepest = Heap<F64>()
   for line in ranked {
-    if steepest.size < cutoff {
-      steepest.push(line.slope.value, is_flatter)
-    } else if steepest.peek() is some(flattest) and line.slope.value > flattest {
-      _ = steepest.replace_first(line.slope.value, is_flatter)
-    } else {
-      continue
-    }
-
-    kept.push(line)
+    if keep_best(edit steepest, cutoff, line.slope.value, is_smaller) { kept.push(line) }
   }
 
   kept
 }
 
-fn is_flatter(a: F64, b: F64) -> Bool { a < b }
-
-// Returns every crossing of two rivals, once for each of them, nearest to zero first.
-fn crossings(ranked: [Line]) -> List<Crossing> {
-  var found = List<Crossing>()
-  for rising, lower in ranked {
-    for falling, upper in ranked[..rising] {
-      if lower.grade == upper.grade { continue }
-      at = overtakes_at(lower, upper) else continue
-      found.push(Crossing { at, line: rising, step: -1 })
-      found.push(Crossing { at, line: falling, step: 1 })
+// Adds the crossings that can matter to one line, and returns how many rivals it starts behind.
+//
+// If two signals rise together, every pair of lines crosses, which is too many to list. But a line
+// is out of the top while it has `cutoff` rivals still to pass, and once that many have passed it.
+// So its earlier rises count as made from the start, and its later falls are left out.
+fn follow(ranked: [Line], place: Int, cutoff: Cutoff, edit found: List<Crossing>) -> Int {
+  line = ranked[place]
+  var never_passed = 0, last_rises = Heap<F64>(), first_falls = Heap<F64>()
+  for upper in ranked[..place] {
+    if upper.grade == line.grade { continue }
+    match overtakes_at(line, upper) {
+      some(at) => _ = keep_best(edit last_rises, cutoff, at, is_smaller)
+      none => never_passed += 1
     }
   }
 
-  found.sort_by_int(crossing => distance_key(crossing.at))
-  found
+  for lower in ranked[place + 1..] {
+    if lower.grade == line.grade { continue }
+    at = overtakes_at(lower, line) else continue
+    _ = keep_best(edit first_falls, cutoff, at, is_larger)
+  }
+
+  for at in last_rises.unordered() { found.push(Crossing { at, line: place, step: -1 }) }
+  for at in first_falls.unordered() { found.push(Crossing { at, line: place, step: 1 }) }
+  never_passed + last_rises.size
 }
+
+// Keeps the best `count` of the numbers that are offered, and returns whether this is one so far.
+fn keep_best(
+  edit best: Heap<F64>,
+  count: Cutoff,
+  number: F64,
+  is_worse: fn(F64, F64) -> Bool,
+) -> Bool {
+  if best.size < count {
+    best.push(number, is_worse)
+  } else if best.peek() is some(worst) and is_worse(worst, number) {
+    best.replace_first(number, is_worse)
+  } else {
+    return false
+  }
+
+  true
+}
+
+fn is_smaller(a: F64, b: F64) -> Bool { a < b }
+fn is_larger(a: F64, b: F64) -> Bool { a > b }
 
 fn overtakes_at(lower: Line, upper: Line) -> F64? {
   // Slopes that only rounding sets apart are parallel. Otherwise the search would chase their
