@@ -189,6 +189,21 @@ test "with tiny values beside large ones, no weight that's clear of rounding is 
   expect_best_moves(signals_of(declared), examples, settings.options(cutoff), skips_blur: true)
 }
 
+test "with dates in milliseconds or saturated chances, no weight that's clear of rounding is better" (
+  declared: [SmallSignal; 3],
+  cutoff: SmallCutoff,
+  settings: Settings,
+  has_dates: Bool,
+) {
+  examples = random_queries(settings.seed, 4, 4, (edit rng, signal) => {
+    if signal > 0 { return F64(rng.below(11)) / 100.0 }
+    if has_dates { return 1.7e12 + F64(rng.below(3)) * 86_400_000.0 }
+    1.0 / (1.0 + (20.0 * rng.normal()).exp())
+  })
+
+  expect_best_moves(signals_of(declared), examples, settings.options(cutoff), skips_blur: true)
+}
+
 test "a weight too large to gain doesn't hide a modest one that does" {
   // `faint` is right above 1e30, where rounding ties the candidates of `even` and puts them wrong.
   faint = query("faint", [(0, [1.0, 0.0]), (1, [0.0, 1e-30])])
