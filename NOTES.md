@@ -1,6 +1,11 @@
 # Notes
 
 ## Open questions about the spec
+- **Should tied candidates count in their worst order?** They do, so that no formula earns anything
+  from a tie. But starting weights that leave many ties then look worse than they are in use, and
+  any signal that breaks the ties looks like a gain. Beside one yes-or-no signal, a signal of random
+  numbers got a weight and took held-out quality from 0.31 to 0.71, with every query "better". The
+  alternative is to count the mean over a tie's orders, which would change what every tie scores.
 - **Which measure is "ranking quality"?** The spec names none. It's NDCG over the top 10, or another
   cutoff, with the grade itself as the gain. A team that wants 2^grade - 1 passes that as the grade.
 - **What if a helpful signal starts with a negative weight?** Mending the weight could leave quality
@@ -8,12 +13,13 @@
 - **What if the best interval is too narrow for a readable weight?** Readability wins. The search
   takes the best interval that holds a number of three significant digits, or as many as are asked
   for.
-- **Does rule 6 have to hold where rounding ties scores?** With values such as 1e-30 beside 1, some
-  weights are so large or so small that different scores tie, and quality then changes where no
-  candidates cross. Measuring every readable weight there would take far too long. So if the best
-  interval's weight falls short, the most promising weight of each power of ten is measured, and the
-  best of those wins. A better weight within a factor of 20 of such ties can still be missed, even
-  when tuning says that it converged.
+- **Does rule 6 have to hold where rounding ties scores?** Scores that agree to about 14 digits tie,
+  as they can beside a date in milliseconds or with a saturated probability. Quality then changes
+  where no candidates cross, and measuring every readable weight there would take far too long. So
+  if the best interval's weight falls short, the most promising weight of each power of ten is
+  measured, and the best of those wins. A better weight within a factor of 20 of such ties can still
+  be missed, even when tuning says that it converged. On such data that happened in under 1 of 1,000
+  trials with 5 queries, at a cost of up to 0.1 in quality, and in none of 80 with 100 queries.
 - **When are two queries the same one?** When their ids are equal, byte for byte. "Shoes" and "shoes"
   are two queries, and may land on different sides.
 
@@ -32,8 +38,9 @@
 - Every query counts equally, however many candidates it has.
 - Weights are tried in the order that their signals were declared, and another order may end at
   another formula. The order of the queries and of their candidates doesn't affect the formula.
-- Of equally good values, a weight that moves takes zero, or else the nearest. One that never moves
-  keeps all of its digits. Where rounding spoils the best interval, it takes one near 1 in size.
+- Each interval offers a round number near its middle. Of equally good offers, a weight that moves
+  takes zero, or else the nearest. Where rounding spoils the best interval, it takes one near 1 in
+  size. A weight that never moves keeps all of its digits.
 - A weight that moves stays a billionth of its size away from any crossing that changes the quality.
 - A held-out percentage is rounded to whole queries, and above 0 it leaves at least one on each side.
   The draw goes by a hash of each id, so adding a query moves at most one other between the sides.

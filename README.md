@@ -78,10 +78,14 @@ or `:frozen`. Signals needn't share a scale. Grades run from 0, for irrelevant, 
 number of values, a number is NaN or beyond ±1e100, a starting weight breaks its sign limit, a query
 named in `holdout` doesn't exist, or there's nothing left to train on.
 
-With a dozen signals, 10,000 queries of 100 candidates take about 8 seconds on four cores, and 450 MB
-(bench/main.stet). Time and memory grow with the pairs of a query's candidates that could reach the
-top, so a deep cutoff on long lists costs much more. A signal whose values span more than 15 powers
-of ten, as a saturated probability's do, can take two or three times as long.
+Candidates with tied scores count in their worst order. If your starting weights leave many ties, as
+yes-or-no signals do, `before` is low, and even a useless signal shows a gain by breaking them.
+
+With a dozen signals, 10,000 queries of 100 candidates take about 10 seconds on four cores, and 450 MB
+(bench/main.stet). Memory grows with the candidates times the cutoff. Time grows with the pairs of a
+query's candidates that could reach the top, so on long lists a deep cutoff costs much more, and so
+do two signals that rise together. A signal whose values span more than 15 powers of ten, as a
+saturated probability's do, can make it take six times as long.
 
 ## What's proved
 These hold for every call of `tune` that ends without a panic. "Quality" here is the package's own
@@ -112,9 +116,11 @@ measure, and that it's NDCG is only tested.
   each ranking, against the formula and a plain model.
 - That each move is a best one within its limit and digits, that no move is missed, and that `steps`
   lead from the start to the result. Whole calls are replayed against a search of every crossing.
-  Where values span more than 15 powers of ten, a move isn't compared with weights near which
-  rounding ties scores, and may be worse than one of those (NOTES.md).
+  Where different scores agree to about 14 digits, as they can beside a date in milliseconds, a move
+  may be worse than a weight near which rounding ties them (NOTES.md).
 - Which `Problem` a refusal names, its message, and that `tune` doesn't panic on any floats.
 - The defaults, the size and stability of the held-out share, the order of `suffered`, the names in a
   formula, `weight` and `score`, and the printed page.
+- That no query is listed twice in `suffered` or `skipped`.
+- That a long query is tuned in memory proportional to its candidates, however its signals are related.
 - That on large made-up data, held-out quality comes within 0.01 of the formula behind the grades.
