@@ -6,22 +6,6 @@
   any signal that breaks the ties looks like a gain. Beside one yes-or-no signal, a signal of random
   numbers got a weight and took held-out quality from 0.31 to 0.71, with every query "better". The
   alternative is to count the mean over a tie's orders, which would change what every tie scores.
-- **Which measure is "ranking quality"?** The spec names none. It's NDCG over the top 10, or another
-  cutoff, with the grade itself as the gain. A team that wants 2^grade - 1 passes that as the grade.
-- **What if a helpful signal starts with a negative weight?** Mending the weight could leave quality
-  below that of the starting weights, and keeping it breaks the sign limit. So the call is refused.
-- **What if the best interval is too narrow for a readable weight?** Readability wins. The search
-  takes the best interval that holds a number of three significant digits, or as many as are asked
-  for.
-- **Does rule 6 have to hold where rounding ties scores?** Scores that agree to about 14 digits tie,
-  as they can beside a date in milliseconds or with a saturated probability. Quality then changes
-  where no candidates cross, and measuring every readable weight there would take far too long. So
-  if the best interval's weight falls short, the most promising weight of each power of ten is
-  measured, and the best of those wins. A better weight within a factor of 20 of such ties can still
-  be missed, even when tuning says that it converged. On such data that happened in under 1 of 1,000
-  trials with 5 queries, at a cost of up to 0.1 in quality, and in none of 80 with 100 queries.
-- **When are two queries the same one?** When their ids are equal, byte for byte. "Shoes" and "shoes"
-  are two queries, and may land on different sides.
 
 ## Rules that must always hold
 1. The tuned weights never rank my training queries worse than my starting weights did.
@@ -33,6 +17,19 @@
 6. When a weight moves, it moves into the best interval that its limit and its digits allow.
 
 ## Other rules
+- Ranking quality is NDCG over the top 10, or another cutoff, with the grade itself as the gain. A
+  team that wants 2^grade - 1 passes that as the grade.
+- A starting weight that breaks its sign limit is refused, since mending it could break rule 1.
+- If the best interval is too narrow for a readable weight, readability wins. The search takes the
+  best interval that holds a number of three significant digits, or as many as are asked for.
+- Rule 6 has a limit where rounding ties scores. Scores that agree to about 14 digits tie, as they
+  can beside a date in milliseconds or with a saturated probability. Quality then changes where no
+  candidates cross, and measuring every readable weight there would take far too long. So if the
+  best interval's weight falls short, the most promising weight of each power of ten is measured,
+  and the best of those wins. A better weight within a factor of 20 of such ties can still be
+  missed, even when tuning says that it converged.
+- Two queries are the same one when their ids are equal, byte for byte. "Shoes" and "shoes" are two
+  queries, and may land on different sides.
 - Candidates with tied scores rank lowest grade first, so the order of the input earns nothing.
   Scores that differ only by rounding, as 0.1 + 0.2 and 0.3 do, are tied.
 - Every query counts equally, however many candidates it has.
