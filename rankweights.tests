@@ -294,3 +294,33 @@ test "the order of the queries and their candidates doesn't matter" (
     examples.reversed().map(each => Query { ..each, candidates: each.candidates.reversed() })
   expect tune(signals_of(declared), flipped).formula == tune(signals_of(declared), examples).formula
 }
+
+// The title is frozen at 1, and the extra signal starts at 0 unless it's given.
+fn title_and(extra: Signal = Signal { name: "extra" }) -> List<Signal> {
+  [Signal { name: "title", start: 1.0, limit: :frozen }, extra]
+}
+
+// The title ties the candidates of `a` and of `b`. A positive extra puts `a` right and `b` wrong.
+fn query_a() -> Query { query("a", [(1, [1.0, 1.0]), (0, [1.0, 0.0])]) }
+fn query_b() -> Query { query("b", [(1, [1.0, 0.0]), (0, [1.0, 1.0])]) }
+fn query_flat() -> Query { query("flat", [(1, [1.0, 0.0]), (1, [0.0, 0.0])]) }
+
+fn tuned_holding_out(ids: List<Text>) -> Report {
+  tune(title_and(), [query_a(), query_b(), query_flat()], Options { holdout: :named(ids) })
+}
+
+fn refusal_of(ids: List<Text>) -> Text {
+  _ = tuned_holding_out(ids) catch e { return "{e}" }
+  "accepted"
+}
+
+test "naming only queries that would be skipped is refused" {
+  expect refusal_of(["flat"]) == "no held-out query has candidates that differ in grade"
+}
+
+test "a skipped query may be named beside a usable one, and naming none holds none out" {
+  found = tuned_holding_out(["a", "flat"])
+  expect (found.held_out?.outcomes else []).map(outcome => outcome.query) == ["a"]
+  expect found.skipped == ["flat"]
+  expect tuned_holding_out([]).held_out is none
+}
