@@ -85,6 +85,11 @@ pub fn tune(signals: [Signal], queries: [Query], options: Options = Options {}) 
       and (every evaluated in result.evaluated() { ids.has(evaluated.query) })
   }
 
+  // Whoever names a query to hold out gets held-out results, or else a refusal.
+  claim if succeeds and options.holdout is :named(ids) {
+    (result.held_out is none) == ids.is_empty()
+  }
+
   // Each side's results are for that side's queries, in order.
   claim if succeeds and holdout.split(queries, options.holdout, options.seed) returns divided {
     results.are_for(result.training.outcomes, divided.training)
