@@ -15,6 +15,7 @@
    the weights.
 5. Every query that got worse is in the report, and no other is.
 6. When a weight moves, it moves into the best interval that its limit and its digits allow.
+7. If I name any query to hold out, I get held-out results or a refusal.
 
 ## Other rules
 - Ranking quality is NDCG over the top 10, or another cutoff, with the grade itself as the gain. A
@@ -42,3 +43,4 @@
 - A held-out percentage is rounded to whole queries, and above 0 it leaves at least one on each side.
   The draw goes by a hash of each id, so adding a query moves at most one other between the sides.
 - A query that's named for holding out is still skipped if its candidates don't differ in grade.
+  If every named query would be, the call is refused. An empty list holds nothing out.

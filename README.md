@@ -76,7 +76,8 @@ or `:frozen`. Signals needn't share a scale. Grades run from 0, for irrelevant, 
 
 `tune` fails with a `Problem` if a name or a query's id is used twice, a candidate has the wrong
 number of values, a number is NaN or beyond ±1e100, a starting weight breaks its sign limit, a query
-named in `holdout` doesn't exist, or there's nothing left to train on.
+named in `holdout` doesn't exist, none of the named queries has candidates that differ in grade, or
+there's nothing left to train on.
 
 Candidates with tied scores count in their worst order. If your starting weights leave many ties, as
 yes-or-no signals do, `before` is low, and even a useless signal shows a gain by breaking them.
@@ -96,8 +97,8 @@ measure, and that it's NDCG is only tested.
   exactly as it was given.
 - Each of your queries whose grades differ goes whole to one side, and the sides hold nothing else.
   The other queries are in `skipped`.
-- With `:named`, the held-out queries are exactly the named ones that aren't skipped. With
-  `:percent(0)` there are none.
+- With `:named`, the held-out queries are exactly the named ones that aren't skipped, and if you
+  named any there's at least one. With `:percent(0)` there are none.
 - The weights and the steps are worked out from the training side alone. `training` reports that
   side, `held_out` reports the other, and no id is in both.
 - A query's `before` and `after` are the quality of its own candidates, at your cutoff, with your
@@ -109,7 +110,8 @@ measure, and that it's NDCG is only tested.
   that isn't frozen, with your limits, cutoff and digits. That it misses none is only tested.
 - Bad names, ids, counts and numbers are refused, as listed above. Other input is accepted if its
   queries can be divided. With `:named` or `:percent(0)`, they can be just when each named query
-  exists and one is left to train on. For other percentages that's only tested.
+  exists, one is left to train on, and the named ones, if any, aren't all skipped. For other
+  percentages that's only tested.
 
 ## What's only tested
 - That the quality which is measured and reported is NDCG, and that a setback's lists are the top of

@@ -136,9 +136,8 @@ test "the page says when tuning was cut short, and when nothing got worse" {
 }
 
 test "with nothing held out there are no held-out results" {
-  found = tune(title_and_fresh, news_and_history(), Options {
-    holdout: each(:percent(0), :named(["blank"])),
-  })
+  found =
+    tune(title_and_fresh, news_and_history(), Options { holdout: each(:percent(0), :named([])) })
 
   expect found.held_out is none and found.training.outcomes.size == 5
 }
@@ -266,6 +265,7 @@ test "any floats at all are either refused or tuned on" (
       :too_few_queries => not examples.any(example => example.is_informative())
       :duplicate_signal(_) | :duplicate_query(_) | :wrong_value_count(_) | :unknown_query(_) =>
         false
+      :nothing_to_evaluate => false
     }
 
     return

@@ -14,6 +14,7 @@ pub type Problem =
   | value_out_of_range(Place, Text)
   | unknown_query(Text)
   | too_few_queries
+  | nothing_to_evaluate
 
 pub Problem is Shown {
   fn text(self) -> Text {
@@ -27,6 +28,7 @@ pub Problem is Shown {
       :value_out_of_range(place, name) => "the value of {name} for {describe(place)} isn't {range}"
       :unknown_query(id) => "query {id} is to be held out, but no query has that id"
       :too_few_queries => "there are too few queries whose candidates differ in grade"
+      :nothing_to_evaluate => "no held-out query has candidates that differ in grade"
     }
   }
 }

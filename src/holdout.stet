@@ -50,12 +50,17 @@ pub fn split(queries: [Query], holdout: Holdout, seed: u64) -> Split fails Probl
 
   claim if succeeds and holdout == :percent(0) { result.held_out.is_empty() }
 
-  // Named queries are only refused if one is unknown, or they leave nothing to train on.
+  claim if succeeds and holdout is :named(ids) { result.held_out.is_empty() == ids.is_empty() }
+
+  // Named queries are only refused if one is unknown, or they leave a side with nothing.
   claim if holdout is :named(ids) {
     succeeds
       == ((every id in ids {
         any query in queries { query.id == id }
-      }) and (any query in queries { query.is_informative() and not ids.has(query.id) }))
+      })
+        and (any query in queries { query.is_informative() and not ids.has(query.id) })
+        and (ids.is_empty()
+          or any query in queries { query.is_informative() and ids.has(query.id) }))
   }
 
   claim if holdout == :percent(0) { succeeds == queries.any(query => query.is_informative()) }
@@ -68,6 +73,10 @@ pub fn split(queries: [Query], holdout: Holdout, seed: u64) -> Split fails Probl
   training = queries.filter(query => query.is_informative() and not held_ids.has(query.id))
   held_out = queries.filter(query => query.is_informative() and held_ids.has(query.id))
   if training.is_empty() { fail :too_few_queries }
+  if holdout is :named(ids) and not ids.is_empty() and held_out.is_empty() {
+    fail :nothing_to_evaluate
+  }
+
   Split { training, held_out }
 }
 
