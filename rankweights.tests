@@ -324,3 +324,17 @@ test "a skipped query may be named beside a usable one, and naming none holds no
   expect found.skipped == ["flat"]
   expect tuned_holding_out([]).held_out is none
 }
+
+test "naming every usable query is refused for leaving none to train on" {
+  expected =
+    "all the queries whose candidates differ in grade are held out, so none is left to train on"
+  expect refusal_of(["a", "b"]) == expected and refusal_of(["a", "b", "flat"]) == expected
+}
+
+test "an unknown name is reported first, and then input with no usable query" {
+  expect tuned_holding_out(["flat", "lost"]) fails :unknown_query("lost")
+  expect tuned_holding_out(["a", "b", "lost"]) fails :unknown_query("lost")
+  expect tune(title_and(), [query_flat()], Options {
+    holdout: :named(["flat"]),
+  }) fails :too_few_queries
+}
