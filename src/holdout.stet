@@ -63,6 +63,16 @@ pub fn split(queries: [Query], holdout: Holdout, seed: u64) -> Split fails Probl
           or any query in queries { query.is_informative() and ids.has(query.id) }))
   }
 
+  // A refusal of names gives a cause that's true of the input.
+  claim if holdout is :named(ids) {
+    (if fails :too_few_queries {
+      every query in queries { not query.is_informative() }
+    })
+      and (if fails :nothing_to_evaluate {
+        every query in queries { not (query.is_informative() and ids.has(query.id)) }
+      })
+  }
+
   claim if holdout == :percent(0) { succeeds == queries.any(query => query.is_informative()) }
 
   held_ids = match holdout {
