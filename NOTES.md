@@ -44,3 +44,5 @@
   The draw goes by a hash of each id, so adding a query moves at most one other between the sides.
 - A query that's named for holding out is still skipped if its candidates don't differ in grade.
   If every named query would be, the call is refused. An empty list holds nothing out.
+- Names that take every usable query are refused for leaving none to train on. An unknown name is
+  reported ahead of both refusals, and input with no usable query is refused for too few queries.

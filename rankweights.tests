@@ -265,7 +265,7 @@ test "any floats at all are either refused or tuned on" (
       :too_few_queries => not examples.any(example => example.is_informative())
       :duplicate_signal(_) | :duplicate_query(_) | :wrong_value_count(_) | :unknown_query(_) =>
         false
-      :nothing_to_evaluate => false
+      :nothing_to_evaluate | :all_held_out => false
     }
 
     return

@@ -15,6 +15,7 @@ pub type Problem =
   | unknown_query(Text)
   | too_few_queries
   | nothing_to_evaluate
+  | all_held_out
 
 pub Problem is Shown {
   fn text(self) -> Text {
@@ -29,6 +30,8 @@ pub Problem is Shown {
       :unknown_query(id) => "query {id} is to be held out, but no query has that id"
       :too_few_queries => "there are too few queries whose candidates differ in grade"
       :nothing_to_evaluate => "no held-out query has candidates that differ in grade"
+      :all_held_out =>
+        "all the queries whose candidates differ in grade are held out, so none is left to train on"
     }
   }
 }

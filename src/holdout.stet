@@ -65,12 +65,12 @@ pub fn split(queries: [Query], holdout: Holdout, seed: u64) -> Split fails Probl
 
   // A refusal of names gives a cause that's true of the input.
   claim if holdout is :named(ids) {
-    (if fails :too_few_queries {
-      every query in queries { not query.is_informative() }
-    })
-      and (if fails :nothing_to_evaluate {
-        every query in queries { not (query.is_informative() and ids.has(query.id)) }
-      })
+    has_usable = any query in queries { query.is_informative() }
+    has_named = any query in queries { query.is_informative() and ids.has(query.id) }
+    has_unnamed = any query in queries { query.is_informative() and not ids.has(query.id) }
+    (if fails :too_few_queries { not has_usable })
+      and (if fails :nothing_to_evaluate { has_usable and not has_named })
+      and (if fails :all_held_out { has_usable and not has_unnamed })
   }
 
   claim if holdout == :percent(0) { succeeds == queries.any(query => query.is_informative()) }
@@ -82,11 +82,12 @@ pub fn split(queries: [Query], holdout: Holdout, seed: u64) -> Split fails Probl
 
   training = queries.filter(query => query.is_informative() and not held_ids.has(query.id))
   held_out = queries.filter(query => query.is_informative() and held_ids.has(query.id))
-  if training.is_empty() { fail :too_few_queries }
-  if holdout is :named(ids) and not ids.is_empty() and held_out.is_empty() {
-    fail :nothing_to_evaluate
+  if holdout is :named(ids) and not ids.is_empty() {
+    if training.is_empty() and not held_out.is_empty() { fail :all_held_out }
+    if held_out.is_empty() and not training.is_empty() { fail :nothing_to_evaluate }
   }
 
+  if training.is_empty() { fail :too_few_queries }
   Split { training, held_out }
 }
 

@@ -22,7 +22,7 @@ test "a percentage is rounded, and leaves a query on each side" {
 test "something has to be left to train on" {
   expect split([], :percent(each(0, 20)), 0) fails :too_few_queries
   expect split(numbered(1), :percent(20), 0) fails :too_few_queries
-  expect split(numbered(2), :named(["q0", "q1"]), 0) fails :too_few_queries
+  expect split(numbered(2), :named(["q0", "q1"]), 0) fails :all_held_out
 }
 
 test "named queries are held out, and have to exist" {
