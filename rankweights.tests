@@ -338,3 +338,61 @@ test "an unknown name is reported first, and then input with no usable query" {
     holdout: :named(["flat"]),
   }) fails :too_few_queries
 }
+
+const nothing_held_out = Options { holdout: :percent(0) }
+
+fn change_of(side: Results) -> Text {
+  "{F64(side.before).to_fixed(4)} to {F64(side.after).to_fixed(4)}"
+}
+
+test "a signal that only breaks ties at random gets no weight" {
+  found = tune(title_and(), [query_a(), query_b()], nothing_held_out)
+  expect found.formula.weights == [1.0, 0.0] and found.steps.is_empty()
+  expect change_of(found.training) == "0.8155 to 0.8155"
+}
+
+test "a query suffers if its tie is broken the wrong way" {
+  (cutoff, training, held_out) =
+    each((10, "0.8155 to 1.0000", "0.8155 to 0.6309"), (1, "0.5000 to 1.0000", "0.5000 to 0.0000"))
+  found = tune(title_and(), [query_a(), query_b()], Options { holdout: :named(["b"]), cutoff })
+  expect found.formula.weights[1] > 0.0 and change_of(found.training) == training
+  expect found.held_out is some(side) and change_of(side) == held_out
+  expect found.suffered.map(setback => setback.query) == ["b"]
+}
+
+test "zero is judged with the ties that it leaves" {
+  extra = Signal { name: "extra", start: 1.0, limit: :helpful }
+  found = tune(title_and(extra), [query_b()], nothing_held_out)
+  expect found.formula.weights == [1.0, 0.0] and change_of(found.training) == "0.6309 to 0.8155"
+}
+
+test "a tie's members below the cutoff count toward its mean, in any order" {
+  var rows: List<(u8, List<F64>)> = [
+    (1, [2.0, 0.0]),
+    (3, [1.0, 0.0]),
+    (0, [1.0, 0.0]),
+    (0, [1.0, 0.0]),
+  ]
+  rows.swap(0, each(0..4))
+  rows.swap(1, each(1..4))
+  found = tune(title_and(), [query("q", rows)], Options { ..nothing_held_out, cutoff: 2 })
+  expect change_of(found.training) == "0.4492 to 0.4492"
+}
+
+test "a weight doesn't move onto a crossing for its tie, but may start on one" {
+  // All three tie when extra is 1, and to either side the relevant one is second.
+  meeting = query("q", [(0, [2.0, 0.0]), (1, [1.0, 1.0]), (0, [0.0, 2.0])])
+  (start, expected) = each((0.5, "0.6309 to 0.6309"), (1.0, "0.7103 to 0.7103"))
+  found = tune(title_and(Signal { name: "extra", start }), [meeting], nothing_held_out)
+  expect found.formula.weights == [1.0, start] and found.converged
+  expect change_of(found.training) == expected
+}
+
+test "breaking a tie within one grade changes nothing" {
+  alike = query("alike", [(2, [1.0, 3.0]), (2, [1.0, 2.0]), (2, [1.0, 1.0]), (3, [0.0, 0.0])])
+  found = tune(title_and(), [query_a(), alike], Options { holdout: :named(["alike"]) })
+  expect found.formula.weights[1] > 0.0 and found.suffered.is_empty()
+  expect found.held_out is some(side)
+    and change_of(side) == "0.9070 to 0.9070"
+    and side.after == side.before
+}
