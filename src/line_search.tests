@@ -81,15 +81,18 @@ fn model_ndcg(small: SmallTable, weights: [Int], cutoff: Int) -> F64 {
   var total = 0.0
   for rows in small {
     if rows.all(row => row.grade == rows[0].grade) { continue }
-    ranked = rows.sorted_by(row => {
-      score = weights[0] * row.values[0] + weights[1] * row.values[1] + weights[2] * row.values[2]
-      (-score, Int(row.grade))
-    })
+    ranked = rows
+      .map(row => {
+        score = weights[0] * row.values[0] + weights[1] * row.values[1] + weights[2] * row.values[2]
+        (-score, Int(row.grade))
+      })
+      .sorted()
 
     ideal = rows.sorted_by(row => -Int(row.grade))
     var gain = 0.0, ideal_gain = 0.0
     for i in 0..min(cutoff, rows.size) {
-      gain += F64(ranked[i].grade) / F64(i + 2).log2()
+      tie = ranked.filter(each => each.0 == ranked[i].0)
+      gain += F64(tie.sum(each => each.1)) / F64(tie.size) / F64(i + 2).log2()
       ideal_gain += F64(ideal[i].grade) / F64(i + 2).log2()
     }
 
@@ -113,12 +116,13 @@ test "no weight that the limit allows beats the proposal" (
   var weights = floats(start)
   proposal = best_weight(weights, signal, limit, examples, cutoff, 6)
 
-  // Lines cross at multiples of 1/60, up to 36. So these 120ths are every crossing, and a point
-  // between each two.
+  // Lines cross at multiples of 1/60, up to 36. So the odd 120ths are a point between each two
+  // crossings. A weight may take one of those, or zero.
   var scaled = start.map(weight => weight * 120), best = 0.0
   low = if limit == :helpful { 0 } else { -37 * 120 }
   high = if limit == :harmful { 0 } else { 37 * 120 }
   for weight in low..=high {
+    if weight != 0 and weight % 2 == 0 { continue }
     scaled[signal] = weight
     best = max(best, model_ndcg(small, scaled, cutoff))
   }

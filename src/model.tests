@@ -16,8 +16,8 @@ fn score_bounds(weights: [F64], candidate: Candidate) -> (F64, F64) {
   (score - noise, score + noise)
 }
 
-// For each candidate, how far down it ranks, and its grade, which settles ties. One candidate is
-// only ahead of another if there's a line between them that no candidate's bounds straddle.
+// For each candidate, how far down it ranks, and its grade. One candidate is only ahead of another
+// if there's a line between them that no candidate's bounds straddle.
 pub fn standings(weights: [F64], example: Query) -> List<(Int, u8)> {
   bounds = example.candidates.map(candidate => score_bounds(weights, candidate))
   lines = bounds.map(each => each.0).filter(line => not bounds.any(each => each.0 < line <= each.1))
@@ -31,7 +31,8 @@ pub fn quality(weights: [F64], example: Query, cutoff: Int) -> F64 {
   ideal = example.candidates.map(candidate => candidate.grade).sorted().reversed()
   var gain = 0.0, ideal_gain = 0.0
   for i in 0..min(cutoff, ranked.size) {
-    gain += F64(ranked[i].1) / F64(i + 2).log2()
+    tie = ranked.filter(each => each.0 == ranked[i].0)
+    gain += F64(tie.sum(each => Int(each.1))) / F64(tie.size) / F64(i + 2).log2()
     ideal_gain += F64(ideal[i]) / F64(i + 2).log2()
   }
 
