@@ -1,11 +1,7 @@
 # Notes
 
 ## Open questions about the spec
-- **Should tied candidates count in their worst order?** They do, so that no formula earns anything
-  from a tie. But starting weights that leave many ties then look worse than they are in use, and
-  any signal that breaks the ties looks like a gain. Beside one yes-or-no signal, a signal of random
-  numbers got a weight and took held-out quality from 0.31 to 0.71, with every query "better". The
-  alternative is to count the mean over a tie's orders, which would change what every tie scores.
+None.
 
 ## Rules that must always hold
 1. The tuned weights never rank my training queries worse than my starting weights did.
@@ -16,6 +12,7 @@
 5. Every query that got worse is in the report, and no other is.
 6. When a weight moves, it moves into the best interval that its limit and its digits allow.
 7. If I name any query to hold out, I get held-out results or a refusal.
+8. A query's quality is the mean of its NDCG over every order of its tied candidates.
 
 ## Other rules
 - Ranking quality is NDCG over the top 10, or another cutoff, with the grade itself as the gain. A
@@ -31,15 +28,19 @@
   missed, even when tuning says that it converged.
 - Two queries are the same one when their ids are equal, byte for byte. "Shoes" and "shoes" are two
   queries, and may land on different sides.
-- Candidates with tied scores rank lowest grade first, so the order of the input earns nothing.
-  Scores that differ only by rounding, as 0.1 + 0.2 and 0.3 do, are tied.
+- Each place that a tie covers within the cutoff earns the mean grade of the whole tie, including
+  its members below the cutoff. Scores that differ only by rounding, as 0.1 + 0.2 and 0.3 do, are
+  tied.
 - Every query counts equally, however many candidates it has.
 - Weights are tried in the order that their signals were declared, and another order may end at
   another formula. The order of the queries and of their candidates doesn't affect the formula.
 - Each interval offers a round number near its middle. Of equally good offers, a weight that moves
   takes zero, or else the nearest. Where rounding spoils the best interval, it takes one near 1 in
   size. A weight that never moves keeps all of its digits.
-- A weight that moves stays a billionth of its size away from any crossing that changes the quality.
+- A weight that moves takes zero, which is judged with the ties that it leaves, or a number inside
+  an interval. It stays a billionth of its size away from any crossing where a query's quality
+  differs from one side to the other, and off any whose tie changes it. A starting weight may stay
+  on a crossing.
 - A held-out percentage is rounded to whole queries, and above 0 it leaves at least one on each side.
   The draw goes by a hash of each id, so adding a query moves at most one other between the sides.
 - A query that's named for holding out is still skipped if its candidates don't differ in grade.

@@ -79,8 +79,8 @@ number of values, a number is NaN or beyond ±1e100, a starting weight breaks it
 named in `holdout` doesn't exist, none of the named queries has candidates that differ in grade, or
 there's nothing left to train on.
 
-Candidates with tied scores count in their worst order. If your starting weights leave many ties, as
-yes-or-no signals do, `before` is low, and even a useless signal shows a gain by breaking them.
+Tied candidates count as the mean over all of their orders, as if you showed them in a random order.
+So a signal gains nothing just by breaking ties.
 
 With a dozen signals, 10,000 queries of 100 candidates take about 10 seconds on four cores, and 450 MB
 (bench/main.stet). Memory grows with the candidates times the cutoff. Time grows with the pairs of a

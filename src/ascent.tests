@@ -4,6 +4,8 @@ import ./helpers { SmallCutoff, SmallSignal, SmallTable, queries_of, query, sign
 fn examples() -> List<Query> {
   [
     query("tea", [(0, [1.0, 0.0]), (1, [2.0, 0.0])]),
+    query("cups", [(0, [1.0, 0.0]), (1, [2.0, 0.0])]),
+    query("urns", [(0, [1.0, 0.0]), (1, [2.0, 0.0])]),
     query("pots", [(0, [3.0, 1.0]), (1, [2.0, 0.0])]),
   ]
 }
@@ -15,7 +17,7 @@ test "each weight moves in turn until the ranking is right" {
   ascent = ascend([title, spam], examples(), Options { cutoff: 1 })
   expect ascent.weights == [1.0, -2.0] and ascent.converged
   expect ascent.steps == [
-    Step { round: 1, signal: "title", from: 0.0, to: 1.0, quality: 0.5 },
+    Step { round: 1, signal: "title", from: 0.0, to: 1.0, quality: 0.75 },
     Step { round: 1, signal: "spam", from: 0.0, to: -2.0, quality: 1 },
   ]
 }
@@ -40,8 +42,8 @@ test "weights that can't be bettered are left alone" {
 }
 
 test "a move has to gain more than min_gain" {
-  expect ascend([title, spam], examples(), Options { cutoff: 1, min_gain: 0.5 }).steps.size == 0
-  expect ascend([title, spam], examples(), Options { cutoff: 1, min_gain: 0.49 }).steps.size == 2
+  expect ascend([title, spam], examples(), Options { cutoff: 1, min_gain: 0.25 }).steps.size == 0
+  expect ascend([title, spam], examples(), Options { cutoff: 1, min_gain: 0.24 }).steps.size == 2
 }
 
 test "running out of rounds isn't converging" {

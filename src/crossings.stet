@@ -2,8 +2,9 @@
 //
 // Each candidate's score is then a straight line, and the ranking only changes where two lines
 // cross.
-import ./ndcg { Cutoff, Yardstick }
+import ./ndcg { Cutoff, Worth, Yardstick }
 import ./queries { Query }
+import ./readable
 import ./scores { Score }
 
 pub table Direction | sign: F64 {
@@ -11,46 +12,46 @@ pub table Direction | sign: F64 {
   down              | -1.0
 }
 
+// A weight keeps this far from a change, as a share of its size, since any closer it may be
+// rounding that decides who is ahead.
+pub const margin = 1e-9
+
 // The quality changes by `points` when the weight is `at` this distance from zero.
 pub data Change { at: F64, points: Int }
 
 // The quality before any of the changes, and the changes in order.
 pub data Profile { first_points: Int, changes: List<Change> }
 
-// A candidate's score is base + slope * distance.
-type Line { base: Score, slope: Score, grade: u8 }
+// A candidate's score is base + slope * distance. Lines that tie at every distance share a worth.
+type Line { base: Score, slope: Score, worth: Worth }
 
-// A line's rivals are the lines of other grades. When the weight is `at` this distance, one more of
-// them is above it, or one fewer. The line is named by its place in the ranking at zero.
+// A line's rivals are the lines of another worth. When the weight is `at` this distance, one more
+// of them is above it, or one fewer. The line is named by its place in the ranking at zero.
 type Crossing { at: F64, line: Int, step: Int }
 
-// Lines of one grade can trade places without changing the quality, so their order isn't followed.
-// The nth best of a grade is behind n of its own, and behind the nth smallest count of rivals.
+// Lines of one worth can trade places without changing the quality, so their order isn't followed.
+// The nth best of them is behind n of its own, and behind the nth smallest count of rivals.
 type Standings {
   // For each line, how many rivals are above it.
   rivals_above: List<Int>,
-  // For each grade, those counts for its lines, smallest first.
-  by_grade: List<List<Int>>,
+  // For each worth, those counts for its lines, smallest first.
+  by_worth: Map<Worth, List<Int>>,
 }
 
 fn Standings.new(lines: [Line], take rivals_above: List<Int>) -> Standings {
-  var by_grade = List<List<Int>>()
-  for i, line in lines {
-    by_grade.grow_to(Int(line.grade) + 1, [])
-    by_grade[line.grade].push(rivals_above[i])
-  }
-
-  for edit counts in by_grade { counts.sort() }
-  Standings { rivals_above, by_grade }
+  var by_worth = Map<Worth, List<Int>>()
+  for i, line in lines { by_worth.get_or_insert(line.worth, []).push(rivals_above[i]) }
+  for _, edit counts in by_worth { counts.sort() }
+  Standings { rivals_above, by_worth }
 }
 
-// Follows a crossing, and returns how much more the lines of that grade now earn.
-fn Standings.shift(edit self, crossing: Crossing, grade: u8, yardstick: Yardstick) -> Int {
+// Follows a crossing, and returns how much more the lines of that worth now earn.
+fn Standings.shift(edit self, crossing: Crossing, worth: Worth, yardstick: Yardstick) -> i128 {
   count = @rivals_above[crossing.line]
   @rivals_above[crossing.line] += crossing.step
 
   // Of the lines with this count, the last one falls or the first one rises, which keeps the order.
-  edit counts = @by_grade[grade]
+  edit counts = @by_worth.get(worth) else panic("every line's worth is listed")
   nth = if crossing.step > 0 {
     counts.partition_point(each => each <= count) - 1
   } else {
@@ -58,7 +59,7 @@ fn Standings.shift(edit self, crossing: Crossing, grade: u8, yardstick: Yardstic
   }
 
   counts[nth] += crossing.step
-  yardstick.gain(grade, nth + counts[nth]) - yardstick.gain(grade, nth + count)
+  yardstick.gain(worth, nth + counts[nth]) - yardstick.gain(worth, nth + count)
 }
 
 // No weight is taken near a change, so the profile only has one where the quality really differs.
@@ -71,15 +72,15 @@ pub fn profile(
 ) -> Profile {
   yardstick = Yardstick(query, cutoff)
   lines = contenders(ranked_lines(weights, signal, direction, query), cutoff)
-  var gain = 0
-  for place, line in lines { gain += yardstick.gain(line.grade, place) }
+  var gain = i128(0)
+  for place, line in lines { gain += yardstick.gain(line.worth, place) }
   first_points = yardstick.points(gain)
 
   var crossings = List<Crossing>(), rivals_above = List<Int>()
   for place, line in lines {
     // An irrelevant candidate earns nothing in any place.
     rivals_above.push(
-      if line.grade == 0 { 0 } else { follow(lines, place, cutoff, edit crossings) }
+      if line.worth == 0 { 0 } else { follow(lines, place, cutoff, edit crossings) }
     )
   }
 
@@ -88,7 +89,7 @@ pub fn profile(
   var standings = Standings(lines, rivals_above), changes = List<Change>(), points = first_points
   for together in crossings.chunks_by(crossing => crossing.at) {
     for crossing in together {
-      gain += standings.shift(crossing, lines[crossing.line].grade, yardstick)
+      gain += standings.shift(crossing, lines[crossing.line].worth, yardstick)
     }
 
     next_points = yardstick.points(gain)
@@ -97,29 +98,90 @@ pub fn profile(
     points = next_points
   }
 
-  Profile { first_points, changes }
+  found = Profile { first_points, changes }
+  found.without_idle_meetings(distance => {
+    var trial = copy weights
+    trial[signal] = direction.sign * distance
+    ndcg.points(trial, query, cutoff)
+  })
 }
 
-// Returns the lines as they rank just past zero. Lines that only rounding sets apart go lowest
-// grade first, as in ndcg.top.
+// Where many lines meet, their losses and gains may cancel. If their tie is as good as the ranking
+// to either side, nothing changes there, and it may hold the only readable weight of an interval.
+fn Profile.without_idle_meetings(self, points_at: fn(F64) -> Int) -> Profile {
+  var changes = List<Change>(), points = @first_points, rest = @changes[..]
+  while rest.first() is some(first) {
+    decreases rest.size
+
+    count = 1 + rest[1..].partition_point(change => change.at <= first.at * (1.0 + margin))
+    meeting = rest[..count]
+    rest = rest[count..]
+    net = meeting.sum(change => change.points)
+    points += net
+    is_idle = net == 0
+      and meeting[count - 1].at.is_finite()
+      and readable.roundest(first.at, meeting[count - 1].at, 15) is some(distance)
+      and points_at(distance) == points
+    if not is_idle { changes.extend(meeting) }
+  }
+
+  Profile { first_points: @first_points, changes }
+}
+
+// Whether a weight is on a crossing whose tie changes the quality. The profile needn't have a
+// change there, since the rankings to either side may be as good as each other.
+pub fn is_on_crossing(weights: [F64], signal: Int, query: Query, cutoff: Cutoff) -> Bool {
+  if not has_meeting(weights, signal, query) { return false }
+  direction = if weights[signal] > 0.0 { Direction.up } else { :down }
+  found = profile(weights, signal, direction, query, cutoff)
+  passed = found.changes.filter(change => change.at < weights[signal].abs())
+  ndcg.points(weights, query, cutoff) != found.first_points + passed.sum(change => change.points)
+}
+
+// Whether two candidates tie because they cross at this weight, and not just through rounding.
+fn has_meeting(weights: [F64], signal: Int, query: Query) -> Bool {
+  ranked = ndcg.ranking(weights, query)
+  for place, entry in ranked {
+    if not entry.ties_with_next { continue }
+    a = query.candidates[entry.at].values
+    b = query.candidates[ranked[place + 1].at].values
+
+    // Large values that the two share cancel before anything is rounded.
+    var lead = 0.0
+    for i, weight in weights {
+      if i != signal { lead += weight * (a[i] - b[i]) }
+    }
+
+    made_up = weights[signal] * (b[signal] - a[signal])
+    if (lead - made_up).abs() < margin * made_up.abs() { return true }
+  }
+
+  false
+}
+
+// Returns the lines as they rank just past zero. Lines that only rounding sets apart are tied, as
+// in ndcg.top.
 fn ranked_lines(weights: [F64], signal: Int, direction: Direction, query: Query) -> List<Line> {
   var others = copy weights
   others[signal] = 0.0
   var lines = query.candidates.map(candidate => Line {
     base: scores.score(others, candidate.values),
     slope: scores.term(direction.sign * candidate.values[signal], weights.size),
-    grade: candidate.grade,
+    worth: ndcg.worth_of(candidate.grade),
   })
 
   scores.rank_directly(
     edit lines,
     line => line.base,
-    (edit tied) => {
-      scores.rank(edit tied, line => line.slope, (a, b) => a.grade < b.grade)
-    },
+    (edit level) => scores.rank(edit level, line => line.slope, share_worth),
   )
 
   lines
+}
+
+fn share_worth(edit twins: [Line]) {
+  worth = ndcg.mean_worth(twins, line => line.worth)
+  for edit line in twins { line.worth = worth }
 }
 
 // Drops the lines that can never reach the top, so that their crossings needn't be listed. A line
@@ -142,7 +204,7 @@ fn follow(ranked: [Line], place: Int, cutoff: Cutoff, edit found: List<Crossing>
   line = ranked[place]
   var never_passed = 0, last_rises = Heap<F64>(), first_falls = Heap<F64>()
   for upper in ranked[..place] {
-    if upper.grade == line.grade { continue }
+    if upper.worth == line.worth { continue }
     match overtakes_at(line, upper) {
       some(at) => _ = keep_best(edit last_rises, cutoff, at, is_smaller)
       none => never_passed += 1
@@ -150,7 +212,7 @@ fn follow(ranked: [Line], place: Int, cutoff: Cutoff, edit found: List<Crossing>
   }
 
   for lower in ranked[place + 1..] {
-    if lower.grade == line.grade { continue }
+    if lower.worth == line.worth { continue }
     at = overtakes_at(lower, line) else continue
     _ = keep_best(edit first_falls, cutoff, at, is_larger)
   }
@@ -190,10 +252,10 @@ fn overtakes_at(lower: Line, upper: Line) -> F64? {
   // ties with both of theirs.
   if lower.base.value >= upper.base.value { return none }
 
-  // Around the crossing the two are tied, and the lower grade is ahead. So a better line passes
+  // Around the crossing the two are tied. That mustn't draw a weight there, so a better line passes
   // where the tie ends, and a worse one where it begins. Where many lines meet, that puts every
   // loss before every gain, however their crossings are rounded.
-  if lower.grade > upper.grade {
+  if lower.worth > upper.worth {
     (upper.base.highest() - lower.base.lowest()) / (lower.slope.lowest() - upper.slope.highest())
   } else {
     lead = max(upper.base.lowest() - lower.base.highest(), 0.0)

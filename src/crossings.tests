@@ -29,7 +29,7 @@ test "rounding makes no crossing near zero or far away" {
 test "lines that only rounding sets apart stay tied" {
   twins = query("q", [(0, [1.0, 0.3]), (1, [1.0, 0.1 + 0.2])])
   expect profile([1.0, 0.0], 1, each(Direction.all), twins, 1)
-    == Profile { first_points: 0, changes: [] }
+    == Profile { first_points: full / 2, changes: [] }
 }
 
 test "a chain of tied slopes makes no crossing behind zero" {

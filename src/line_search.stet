@@ -1,6 +1,6 @@
 // Finds the best value for one weight while the others stay put.
 import parallel
-import ./crossings { Change, Direction }
+import ./crossings { Change, Direction, margin }
 import ./ndcg { Cutoff }
 import ./queries { Query }
 import ./readable { Digits }
@@ -12,10 +12,6 @@ pub data Proposal { weight: F64, points: Int }
 
 // Between these two distances from zero, the queries get this many points in total.
 type Interval { low: F64, high: F64, points: Int }
-
-// A weight keeps this far from a crossing, as a share of its size, since any closer it may be
-// rounding that decides who is ahead.
-const margin = 1e-9
 
 // The powers of ten from the smallest F64 up to max_magnitude.
 const min_exponent = -323
@@ -40,9 +36,40 @@ pub fn find_move(
       and move.points == points_with(weights, signal, move.weight, queries, cutoff)
   }
 
+  // A weight may land on a crossing that only its tie shows. The interval is then cut there too.
+  var cuts = List<F64>()
+  loop {
+    move = try best_move(weights, signal, limit, queries, cutoff, digits, to_beat, cuts)
+    var trial = copy weights
+    trial[signal] = move.weight
+    landings =
+      parallel.map(queries, query => crossings.is_on_crossing(trial, signal, query, cutoff))
+    if not landings.has(true) { return move }
+    cuts.push(move.weight)
+  }
+}
+
+fn best_move(
+  weights: [F64],
+  signal: Int,
+  limit: Limit,
+  queries: [Query],
+  cutoff: Cutoff,
+  digits: Digits,
+  to_beat: Int,
+  cuts: [F64],
+) -> Proposal? {
+  require limit != :frozen
+
+  claim if result is some(move) {
+    keeps_sign(limit, move.weight)
+      and move.points > to_beat
+      and move.points == points_with(weights, signal, move.weight, queries, cutoff)
+  }
+
   // The crossings don't show where rounding ties two scores, so a weight may get less than they
-  // promise. A tie never earns points, so a weight that promises too little needn't be measured.
-  proposal = best_weight(weights, signal, limit, queries, cutoff, digits)
+  // promise. It may get more too, but that's no reason to move, so a poor promise isn't measured.
+  proposal = best_weight(weights, signal, limit, queries, cutoff, digits, cuts)
   if proposal.points <= to_beat { return none }
   points = points_with(weights, signal, proposal.weight, queries, cutoff)
   if points >= proposal.points { return Proposal { ..proposal, points } }
@@ -50,7 +77,7 @@ pub fn find_move(
   // That weight is so large or so small that it falls short, so other sizes get their turn.
   zero = Proposal { weight: 0.0, points: points_with(weights, signal, 0.0, queries, cutoff) }
   var best = if points > zero.points { Proposal { ..proposal, points } } else { zero }
-  for hope in best_of_each_size(weights, signal, limit, queries, cutoff, digits) {
+  for hope in best_of_each_size(weights, signal, limit, queries, cutoff, digits, cuts) {
     if hope.points <= max(best.points, to_beat) { break }
     measured = points_with(weights, signal, hope.weight, queries, cutoff)
     if measured > best.points { best = Proposal { ..hope, points: measured } }
@@ -79,6 +106,7 @@ fn best_weight(
   queries: [Query],
   cutoff: Cutoff,
   digits: Digits,
+  cuts: [F64],
 ) -> Proposal {
   require limit != :frozen
 
@@ -88,7 +116,7 @@ fn best_weight(
   var best = Proposal { weight: 0.0, points: points_with(weights, signal, 0.0, queries, cutoff) }
   for direction in Direction.all {
     if not may_go(limit, direction) { continue }
-    for interval in intervals(weights, signal, direction, queries, cutoff) {
+    for interval in intervals(weights, signal, direction, queries, cutoff, cuts) {
       if interval.points < best.points { continue }
       weight = interval.readable_weight(direction, digits) else continue
       is_nearer = best.weight != 0.0 and (weight - current).abs() < (best.weight - current).abs()
@@ -110,6 +138,7 @@ fn best_of_each_size(
   queries: [Query],
   cutoff: Cutoff,
   digits: Digits,
+  cuts: [F64],
 ) -> List<Proposal> {
   claim every hope in result { keeps_sign(limit, hope.weight) }
 
@@ -117,7 +146,7 @@ fn best_of_each_size(
   var found = List<Proposal>()
   for direction in Direction.all {
     if not may_go(limit, direction) { continue }
-    all = intervals(weights, signal, direction, queries, cutoff)
+    all = intervals(weights, signal, direction, queries, cutoff, cuts)
     for exponent in lowest..=max_exponent {
       // The ranges overlap, so that each power of ten is well inside one.
       (low, high) = (F64.from_decimal(5, exponent - 1), F64.from_decimal(10, exponent))
@@ -172,13 +201,14 @@ table may_go(limit: Limit, direction: Direction) -> Bool {
   _                 | _     => false
 }
 
-// Cuts one side of zero at every point where some query's quality changes.
+// Cuts one side of zero at every point where some query's quality changes, and at `cuts`.
 fn intervals(
   weights: [F64],
   signal: Int,
   direction: Direction,
   queries: [Query],
   cutoff: Cutoff,
+  cuts: [F64],
 ) -> List<Interval> {
   profiles =
     parallel.map(queries, query => { crossings.profile(weights, signal, direction, query, cutoff) })
@@ -187,6 +217,10 @@ fn intervals(
   for profile in take profiles {
     points += profile.first_points
     changes.extend(profile.changes)
+  }
+
+  for cut in cuts {
+    if direction.sign * cut > 0.0 { changes.push(Change { at: cut.abs(), points: 0 }) }
   }
 
   parallel.sort_by_int(edit changes, change => crossings.distance_key(change.at))

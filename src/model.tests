@@ -52,14 +52,26 @@ fn lead(weights: [F64], a: Candidate, b: Candidate) -> F64 {
   total
 }
 
-// The weights at which two candidates of different grades would trade places.
+fn is_rounding_apart(weights: [F64], a: Candidate, b: Candidate) -> Bool {
+  var size = 0.0
+  for i, weight in weights {
+    if a.values[i] != b.values[i] { size += (weight * a.values[i]).abs() }
+  }
+
+  lead(weights, a, b).abs() <= size * 1e-15
+}
+
+// The weights at which two candidates of different grades would trade places. Rounding alone would
+// add some near 1e-17 and 1e16, where all that a weight could gain is a tie.
 fn crossings(weights: [F64], signal: Int, examples: [Query]) -> List<F64> {
   var found = Set<u64>(), others = copy weights
   others[signal] = 0.0
+  alone = List.filled_by(weights.size, i => F64(Int(i == signal)))
   for example in examples {
     for a in example.candidates {
       for b in example.candidates {
         if a.grade <= b.grade { continue }
+        if is_rounding_apart(others, a, b) or is_rounding_apart(alone, a, b) { continue }
         found.add((lead(others, a, b) / (b.values[signal] - a.values[signal])).bits())
       }
     }
@@ -90,17 +102,26 @@ fn readable_weights(points: [F64], digits: Int, is_allowed: fn(F64) -> Bool) -> 
   found
 }
 
-// Whether every query has the same quality at this weight as a hair to either side of it.
-fn is_steady(weights: [F64], signal: Int, weight: F64, examples: [Query], cutoff: Int) -> Bool {
+// A weight has to keep clear of the crossings at `points`, unless every query has the same quality
+// there as in the intervals to either side.
+fn is_clear_of(points: [F64], weights: [F64], signal: Int, examples: [Query], cutoff: Int) -> Bool {
+  weight = weights[signal]
+  gaps = points.map(at => (weight - at).abs()).filter(gap => gap > weight.abs() * 2e-9)
+  if gaps.size == points.size { return true }
+  step = min(gaps.min_by(gap => gap) else F64.infinity(), weight.abs() * 1e-3) / 2.0
   examples.all(example => {
-    [below, at, above] = [1.0 - 2e-9, 1.0, 1.0 + 2e-9].map(factor => {
+    [below, at, above] = [-step, 0.0, step].map(offset => {
       var trial = copy weights
-      trial[signal] = weight * factor
+      trial[signal] = weight + offset
       quality(trial, example, cutoff)
-    }) else panic("there are three factors")
+    }) else panic("there are three offsets")
 
     below == at and at == above
   })
+}
+
+pub fn is_inside_interval(weights: [F64], signal: Int, examples: [Query], cutoff: Int) -> Bool {
+  is_clear_of(crossings(weights, signal, examples), weights, signal, examples, cutoff)
 }
 
 // Whether rounding ties two candidates whose scores aren't truly equal, or that this signal sets
@@ -134,11 +155,11 @@ pub fn best_quality(
   digits: Int,
   skips_blur: Bool,
 ) -> F64 {
-  // A weight has to keep clear of a crossing, unless that crossing changes no query's quality.
   points = crossings(weights, signal, examples)
   allowed = readable_weights(points, digits, weight => {
-    points.all(at => (weight - at).abs() > weight.abs() * 2e-9)
-      or is_steady(weights, signal, weight, examples, cutoff)
+    var moved = copy weights
+    moved[signal] = weight
+    is_clear_of(points, moved, signal, examples, cutoff)
   })
 
   var trial = copy weights, best = 0.0

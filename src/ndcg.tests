@@ -27,8 +27,9 @@ test "any order is perfect if the grades don't differ" {
 }
 
 test "a tie earns nothing from the order that the candidates came in" {
-  expect top([0.0], ranked([2, 1, 0]), 10) == [2, 1, 0]
-  expect top([0.0], ranked([0, 1, 2]), 10) == [0, 1, 2]
+  expect top([0.0], ranked([2, 1, 0]), 10).map(entry => entry.at) == [2, 1, 0]
+  expect top([0.0], ranked([0, 1, 2]), 10).map(entry => entry.at) == [0, 1, 2]
+  expect points([0.0], ranked(each([u8(2), 1, 0], [u8(0), 1, 2])), 1) == full_points / 2
 }
 
 fn plain_dcg(grades: [u8], cutoff: Cutoff) -> F64 {

@@ -120,5 +120,5 @@ pub fn top_candidates(weights: [F64], query: Query, cutoff: Cutoff) -> List<Cand
     any candidate in query.candidates { identical(listed, candidate) }
   }
 
-  ndcg.top(weights, query, cutoff).map(at => query.candidates[at])
+  ndcg.top(weights, query, cutoff).map(entry => query.candidates[entry.at])
 }

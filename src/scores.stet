@@ -30,8 +30,8 @@ pub fn Score.highest(self) -> F64 { @value + @noise }
 pub fn Score.is_above(self, other: Score) -> Bool { @lowest() > other.highest() }
 
 // Puts the highest score first. Scores whose noise overlaps are tied, as 0.1 + 0.2 and 0.3 are, and
-// go in the order of `wins_tie`. Otherwise tuning would take credit for lucky rounding.
-pub fn rank<T: Plain>(edit items: [T], score_of: fn(T) -> Score, wins_tie: fn(T, T) -> Bool) {
+// each tie is passed to `settle`. Otherwise tuning would take credit for lucky rounding.
+pub fn rank<T: Plain>(edit items: [T], score_of: fn(T) -> Score, settle: fn(edit [T])) {
   items.sort_with((a, b) => score_of(a).highest() > score_of(b).highest())
   var start = 0
   while start < items.size {
@@ -43,7 +43,7 @@ pub fn rank<T: Plain>(edit items: [T], score_of: fn(T) -> Score, wins_tie: fn(T,
       end += 1
     }
 
-    if end - start > 1 { items[start..end].sort_with(wins_tie) }
+    if end - start > 1 { settle(edit items[start..end]) }
     start = end
   }
 }

@@ -5,7 +5,7 @@ test "a score is the weighted sum of the values" {
 // The earlier of two tied scores wins.
 fn ranking(scores: [Score]) -> List<Int> {
   var order = List.filled_by(scores.size, i => i)
-  rank(edit order, at => scores[at], (a, b) => a < b)
+  rank(edit order, at => scores[at], (edit tied) => tied.sort())
   order
 }
 

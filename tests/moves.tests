@@ -14,7 +14,8 @@ fn has_at_most(digits: Int, weight: F64) -> Bool {
 }
 
 // In each round, each weight that isn't frozen either moves to a best readable value, or has none
-// that gains enough. With `skips_blur`, it needn't match a weight near which rounding ties scores.
+// that gains enough. With `skips_blur`, it needn't match a weight near which rounding ties scores,
+// and such a tie may reach the weight that it takes.
 fn expect_best_moves(
   declared: [Signal],
   examples: [Query],
@@ -38,6 +39,7 @@ fn expect_best_moves(
           and step.signal == signal.name {
         expect step.from == weights[i] and has_at_most(options.digits, step.to)
         weights[i] = step.to
+        expect skips_blur or model.is_inside_interval(weights, i, training, options.cutoff)
         reached = model.mean_quality(weights, training, options.cutoff)
         expect reached > best - rounding and reached > enough - rounding
         expect (F64(step.quality) - reached).abs() < rounding
@@ -204,12 +206,16 @@ test "with dates in milliseconds or saturated chances, no weight that's clear of
   expect_best_moves(signals_of(declared), examples, settings.options(cutoff), skips_blur: true)
 }
 
+fn copies(count: Int, example: Query) -> List<Query> {
+  List.filled_by(count, i => Query { ..example, id: "{example.id} {i}" })
+}
+
 test "a weight too large to gain doesn't hide a modest one that does" {
-  // `faint` is right above 1e30, where rounding ties the candidates of `even` and puts them wrong.
+  // `faint` is right above 1e30, where rounding ties the candidates of `even`, which were right.
   faint = query("faint", [(0, [1.0, 0.0]), (1, [0.0, 1e-30])])
   even = query("even", [(0, [1.0, 1.0]), (1, [2.0, 1.0])])
   plain = query("plain", [(0, [3.0, 0.0]), (1, [0.0, 1.0])])
-  examples = [faint, even, Query { ..even, id: "even too" }, plain]
+  examples = [faint, plain] + copies(4, even)
   expect tuned_weight(examples, each(:free, :helpful), Options {}) == 6.0
 
   mirrored = examples.map(example => {
@@ -231,10 +237,10 @@ test "a weight too small to break a tie doesn't hide a larger one that does" {
 }
 
 test "where rounding spoils the best weight, the others are still searched in full" {
-  // A weight of 1e16 or more would suit `faint`, but costs both of the `even` queries.
+  // A weight of 1e16 or more would suit `faint`, but costs as much in the `even` queries.
   even = query("even", [(0, [1.0, 1.0]), (1, [2.0, 1.0])])
   faint = query("faint", [(0, [1.0, 0.0]), (1, [0.0, 1e-30])])
-  lure = [faint, Query { ..faint, id: "faint too" }, even, Query { ..even, id: "even too" }]
+  lure = copies(2, faint) + copies(4, even)
   expect tuned_weight(lure, :free, Options { min_gain: 0 }) == 0.0
   expect tuned_weight(lure + window(0.95, 1.05), :free, Options { digits: 1 }) == 1.0
   expect tuned_weight(lure + window(1e-9, 3e-9), :free, Options {}) == 2e-9
@@ -284,6 +290,20 @@ test "a weight may sit where candidates of one grade trade places" {
   alike = query("alike", [(1, [2.0, 0.0]), (1, [2.0, 0.0]), (1, [0.0, 1.0]), (0, [-1.0, 0.0])])
   expect tuned_weight(window(1.5, 2.5) + [alike], :free, Options { digits: 1 }) == 2.0
   expect tuned_weight(window(1.995, 2.005) + [alike], :free, Options {}) == 2.0
+}
+
+test "a weight keeps off a crossing whose tie is better than both of its sides" {
+  // The relevant candidate is only in the top when all three tie, at 2.
+  meeting = query("meeting", [(0, [4.0, 0.0]), (1, [2.0, 1.0]), (0, [0.0, 2.0])])
+  examples = window(1.5, 2.5) + [meeting]
+  expect tuned_weight(examples, :free, Options { cutoff: 1 }) == 1.7
+  expect tuned_weight(examples, :free, Options { cutoff: 1, digits: 1 }) == 0.0
+}
+
+test "a weight may sit on a crossing whose tie is just as good as its sides" {
+  // A grade of 1 leads on each side of 2, and there all four tie, with a mean of 1.
+  meeting = query("meeting", [(1, [6.0, 0.0]), (0, [4.0, 1.0]), (2, [2.0, 2.0]), (1, [0.0, 3.0])])
+  expect tuned_weight(window(1.5, 2.5) + [meeting], :free, Options { cutoff: 1, digits: 1 }) == 2.0
 }
 
 type Digit = Int where 1 <= it <= 9
