@@ -31,6 +31,7 @@ None.
 - Each place that a tie covers within the cutoff earns the mean grade of the whole tie, including
   its members below the cutoff. Scores that differ only by rounding, as 0.1 + 0.2 and 0.3 do, are
   tied.
+- A suffered query's top candidates list a tie lowest grade first.
 - Every query counts equally, however many candidates it has.
 - Weights are tried in the order that their signals were declared, and another order may end at
   another formula. The order of the queries and of their candidates doesn't affect the formula.

@@ -70,7 +70,7 @@ or `:frozen`. Signals needn't share a scale. Grades run from 0, for irrelevant, 
 |-|-|
 | `formula`, `start` | The tuned and starting `weights`, with `weight(name)` and `score(values)` |
 | `training`, `held_out` | Mean quality `before` and `after`, from 0 to 1, and the same for each query. `held_out` is none if nothing was held out |
-| `suffered` | Each query that got worse, largest loss first, with its top candidates before and after |
+| `suffered` | Each query that got worse, largest loss first, with its top candidates before and after, and the places that tie with the next |
 | `skipped` | The ids of queries whose candidates don't differ in grade, which count on neither side |
 | `steps`, `converged` | Each move, and whether tuning finished within `max_rounds` |
 
@@ -80,7 +80,8 @@ named in `holdout` doesn't exist, none of the named queries has candidates that 
 there's nothing left to train on.
 
 Tied candidates count as the mean over all of their orders, as if you showed them in a random order.
-So a signal gains nothing just by breaking ties.
+So a signal gains nothing just by breaking ties. On the page, "=" joins the tied grades of a query
+that got worse, as in "3 0=1", and ends the list if the tie goes on below the cutoff.
 
 With a dozen signals, 10,000 queries of 100 candidates take about 10 seconds on four cores, and 450 MB
 (bench/main.stet). Memory grows with the candidates times the cutoff. Time grows with the pairs of a

@@ -172,11 +172,20 @@ fn expect_true_means(side: Results, examples: [Query], cutoff: Cutoff, found: Re
 }
 
 // Candidates that tie and have the same grade may be listed in either order.
-fn expect_true_top(listed: [Candidate], weights: [F64], example: Query, cutoff: Cutoff) {
+fn expect_true_top(
+  listed: [Candidate],
+  ties: [Int],
+  weights: [F64],
+  example: Query,
+  cutoff: Cutoff,
+) {
   standings = model.standings(weights, example)
   positions = listed.filter_map(candidate => example.candidates.find(candidate))
   expect Set.of(positions).size == listed.size
-  expect positions.map(at => standings[at]) == standings.sorted().first_items(cutoff)
+  ranked = standings.sorted()
+  expect positions.map(at => standings[at]) == ranked.first_items(cutoff)
+  places = List.filled_by(min(cutoff, ranked.size - 1), place => place)
+  expect ties == places.filter(place => ranked[place].0 == ranked[place + 1].0)
 }
 
 fn expect_true_report(declared: [Signal], examples: [Query], settings: Options, found: Report) {
@@ -209,8 +218,12 @@ fn expect_true_report(declared: [Signal], examples: [Query], settings: Options, 
     for setback in setbacks {
       expect (setback.side == :held_out) == trained.is_empty()
       expect setback.before == outcome.before and setback.after == outcome.after
-      expect_true_top(setback.top_before, found.start.weights, example, settings.cutoff)
-      expect_true_top(setback.top_after, found.formula.weights, example, settings.cutoff)
+      expect_true_top(
+        setback.top_before, setback.ties_before, found.start.weights, example, settings.cutoff,
+      )
+      expect_true_top(
+        setback.top_after, setback.ties_after, found.formula.weights, example, settings.cutoff,
+      )
     }
   }
 
@@ -358,6 +371,28 @@ test "a query suffers if its tie is broken the wrong way" {
   expect found.formula.weights[1] > 0.0 and change_of(found.training) == training
   expect found.held_out is some(side) and change_of(side) == held_out
   expect found.suffered.map(setback => setback.query) == ["b"]
+}
+
+// The last line of the page, if this query is held out while `a` makes extra positive.
+fn setback_line(held: Query, cutoff: Cutoff) -> Text {
+  page = "{tune(title_and(), [query_a(), held], Options { holdout: :named([held.id]), cutoff })}"
+  page.lines().last() else panic("a page has lines")
+}
+
+test "the page joins tied grades with =, and ends a list with it if the tie goes on" {
+  expect setback_line(query_b(), 10)
+    == "b          held out  0.8155  0.6309  0=1                0 1"
+  expect setback_line(query_b(), 1) == "b          held out  0.5000  0.0000  0=                 0"
+
+  mixed = query("m", [
+    (3, [2.0, 0.0]),
+    (1, [1.0, 9.0]),
+    (1, [1.0, 9.0]),
+    (2, [0.0, 0.0]),
+    (0, [0.0, 0.0]),
+  ])
+  expect setback_line(mixed, 4).ends_with("  3 1=1 0=           1=1 3 0=")
+  expect setback_line(mixed, 5).ends_with("  3 1=1 0=2          1=1 3 0=2")
 }
 
 test "zero is judged with the ties that it leaves" {

@@ -90,8 +90,8 @@ fn Report.suffered_table(self) -> Text {
       setback.side.title,
       short(setback.before),
       short(setback.after),
-      grades(setback.top_before),
-      grades(setback.top_after),
+      grades(setback.top_before, setback.ties_before),
+      grades(setback.top_after, setback.ties_after),
     ])
   }
 
@@ -100,6 +100,13 @@ fn Report.suffered_table(self) -> Text {
 
 fn short(quality: Quality) -> Text { F64(quality).to_fixed(4) }
 
-fn grades(candidates: [Candidate]) -> Text {
-  candidates.map(candidate => "{candidate.grade}").join(" ")
+// Reads as "3 0=1 2=", where the last candidate ties with one below the cutoff.
+fn grades(candidates: [Candidate], ties: [Int]) -> Text {
+  tied = Set.of(ties)
+  var out = ""
+  for place, candidate in candidates {
+    out.add("{candidate.grade}{if tied.has(place) { "=" } else { " " }}")
+  }
+
+  out.trim_end()
 }

@@ -23,7 +23,8 @@ pub table Side | title: Str {
   held_out     | "held out"
 }
 
-// A query that got worse, with its top candidates, best first, under each set of weights.
+// A query that got worse, with its top candidates, best first, under each set of weights. Tied
+// candidates are listed lowest grade first.
 pub data Setback {
   query: Text,
   side: Side,
@@ -31,6 +32,10 @@ pub data Setback {
   after: Quality,
   top_before: List<Candidate>,
   top_after: List<Candidate>,
+  // The places in those lists, from 0, whose candidate ties with the next in the ranking. For the
+  // last place, that one is below the cutoff.
+  ties_before: List<Int> = [],
+  ties_after: List<Int> = [],
 }
 
 spec fn Setback.tells_of(self, outcome: Outcome) -> Bool {
@@ -108,6 +113,8 @@ pub fn Comparison.setbacks(
       after: outcome.after,
       top_before: top_candidates(@start, queries[i], @cutoff),
       top_after: top_candidates(@tuned, queries[i], @cutoff),
+      ties_before: tied_places(@start, queries[i], @cutoff),
+      ties_after: tied_places(@tuned, queries[i], @cutoff),
     })
   }
 
@@ -121,4 +128,13 @@ pub fn top_candidates(weights: [F64], query: Query, cutoff: Cutoff) -> List<Cand
   }
 
   ndcg.top(weights, query, cutoff).map(entry => query.candidates[entry.at])
+}
+
+fn tied_places(weights: [F64], query: Query, cutoff: Cutoff) -> List<Int> {
+  var places = List<Int>()
+  for place, entry in ndcg.top(weights, query, cutoff) {
+    if entry.ties_with_next { places.push(place) }
+  }
+
+  places
 }
