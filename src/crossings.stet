@@ -88,10 +88,12 @@ pub fn profile(
 
   var standings = Standings(lines, rivals_above), changes = List<Change>(), points = first_points
   for together in crossings.chunks_by(crossing => crossing.at) {
+    gain_before = gain
     for crossing in together {
       gain += standings.shift(crossing, lines[crossing.line].worth, yardstick)
     }
 
+    if gain == gain_before { continue }
     next_points = yardstick.points(gain)
     if next_points == points { continue }
     changes.push(Change { at: together[0].at, points: next_points - points })
@@ -113,7 +115,7 @@ fn Profile.without_idle_meetings(self, points_at: fn(F64) -> Int) -> Profile {
   while rest.first() is some(first) {
     decreases rest.size
 
-    count = 1 + rest[1..].partition_point(change => change.at <= first.at * (1.0 + margin))
+    count = rest.find_where(change => change.at > first.at * (1.0 + margin)) else rest.size
     meeting = rest[..count]
     rest = rest[count..]
     net = meeting.sum(change => change.points)
