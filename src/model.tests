@@ -61,10 +61,23 @@ fn is_rounding_apart(weights: [F64], a: Candidate, b: Candidate) -> Bool {
   lead(weights, a, b).abs() <= size * 1e-15
 }
 
-// The weights at which two candidates of different grades would trade places. Rounding alone would
-// add some near 1e-17 and 1e16, where all that a weight could gain is a tie.
-fn crossings(weights: [F64], signal: Int, examples: [Query]) -> List<F64> {
-  var found = Set<u64>(), others = copy weights
+// A weight is on a crossing if it's within `reach`, which covers the margin and the tie.
+data Crossing { at: F64, reach: F64 }
+
+fn crossing_of(others: [F64], signal: Int, a: Candidate, b: Candidate) -> Crossing {
+  rate = b.values[signal] - a.values[signal]
+  at = lead(others, a, b) / rate
+  var there = copy others
+  there[signal] = at
+  (a_bounds, b_bounds) = (score_bounds(there, a), score_bounds(there, b))
+  noise = (a_bounds.1 - a_bounds.0) + (b_bounds.1 - b_bounds.0)
+  Crossing { at, reach: at.abs() * 2e-9 + noise / rate.abs() }
+}
+
+// Where two candidates of different grades would trade places. Rounding alone would add some near
+// 1e-17 and 1e16, where all that a weight could gain is a tie.
+fn crossings(weights: [F64], signal: Int, examples: [Query]) -> List<Crossing> {
+  var found = List<Crossing>(), others = copy weights
   others[signal] = 0.0
   alone = List.filled_by(weights.size, i => F64(Int(i == signal)))
   for example in examples {
@@ -72,12 +85,12 @@ fn crossings(weights: [F64], signal: Int, examples: [Query]) -> List<F64> {
       for b in example.candidates {
         if a.grade <= b.grade { continue }
         if is_rounding_apart(others, a, b) or is_rounding_apart(alone, a, b) { continue }
-        found.add((lead(others, a, b) / (b.values[signal] - a.values[signal])).bits())
+        found.push_unique(crossing_of(others, signal, a, b))
       }
     }
   }
 
-  found.map(bits => F64.from_bits(bits)).filter(at => at.is_finite())
+  found.filter(crossing => crossing.reach.is_finite())
 }
 
 // The first number past this distance that has at most so many significant digits.
@@ -88,13 +101,13 @@ fn next_readable(distance: F64, digits: Int) -> F64 {
 }
 
 // Zero, and the next readable weight past each crossing, unless `is_allowed` refuses it.
-fn readable_weights(points: [F64], digits: Int, is_allowed: fn(F64) -> Bool) -> List<F64> {
+fn readable_weights(points: [Crossing], digits: Int, is_allowed: fn(F64) -> Bool) -> List<F64> {
   var found: List<F64> = [0.0]
   for sign in [1.0, -1.0] {
-    distances = points.map(at => sign * at).filter(distance => distance > 0.0)
-    nearest = distances.min_by(distance => distance) else 1.0
-    for distance in distances + [nearest / 10.0] {
-      weight = sign * next_readable(distance * (1.0 + 2e-9), digits)
+    ahead = points.filter(point => sign * point.at > 0.0)
+    nearest = ahead.map(point => point.at.abs()).min_by(distance => distance) else 1.0
+    for distance in ahead.map(point => point.at.abs() + point.reach) + [nearest / 10.0] {
+      weight = sign * next_readable(distance, digits)
       if is_allowed(weight) { found.push(weight) }
     }
   }
@@ -104,11 +117,11 @@ fn readable_weights(points: [F64], digits: Int, is_allowed: fn(F64) -> Bool) -> 
 
 // A weight has to keep clear of the crossings at `points`, unless every query has the same quality
 // there as in the intervals to either side.
-fn is_clear_of(points: [F64], weights: [F64], signal: Int, examples: [Query], cutoff: Int) -> Bool {
+fn is_clear_of(points: [Crossing], weights: [F64], signal: Int, examples: [Query], cutoff: Int) -> Bool {
   weight = weights[signal]
-  gaps = points.map(at => (weight - at).abs()).filter(gap => gap > weight.abs() * 2e-9)
+  gaps = points.map(point => (weight - point.at).abs() - point.reach).filter(gap => gap > 0.0)
   if gaps.size == points.size { return true }
-  step = min(gaps.min_by(gap => gap) else F64.infinity(), weight.abs() * 1e-3) / 2.0
+  step = min(gaps.min_by(gap => gap) else F64.infinity(), weight.abs()) / 2.0
   examples.all(example => {
     [below, at, above] = [-step, 0.0, step].map(offset => {
       var trial = copy weights

@@ -285,6 +285,23 @@ test "beside a large shared value, every move is a best one and none is missed" 
   expect_best_moves(signals_of(declared), examples, settings.options(cutoff))
 }
 
+test "a weight needn't go into the wide tie that a large shared value makes of a crossing" {
+  // Beside 1e8, -0.00700001 still ties the two that cross at -0.007, and would gain by it.
+  examples = random_queries(10, 4, 3, (edit rng, signal) => {
+    if signal == 0 { 1e9 } else { F64(rng.below(7) - 3) }
+  })
+
+  declared = List.filled_by(3, i => Signal { name: "s{i}", start: if i == 1 { 0.0 } else { 0.1 } })
+  expect_best_moves(declared, examples, Options { seed: 10, cutoff: 3, digits: 6, min_gain: 0 })
+}
+
+test "a weight keeps off a crossing whose tie is wider than its margin" {
+  // Of the window's weights, only 1 would gain in `wide`, by a tie that ends near 1.00000002.
+  wide = query("wide", [(0, [2e7 + 1.0, 0.0]), (1, [2e7, 1.0])])
+  examples = window(0.95, 1.0000001).flat_map(example => copies(2, example)) + [wide]
+  expect tuned_weight(examples, :free, Options { digits: 2 }) == 0.97
+}
+
 test "a weight may sit where candidates of one grade trade places" {
   // At 2, the third candidate of `alike` passes two twins, which changes nothing.
   alike = query("alike", [(1, [2.0, 0.0]), (1, [2.0, 0.0]), (1, [0.0, 1.0]), (0, [-1.0, 0.0])])
