@@ -1,7 +1,13 @@
 # Notes
 
 ## Open questions about the spec
-None.
+- **Is the limit on rule 6 still acceptable, now that it's met more often?** It's kept as settled
+  (see below). But a tie that rounding makes can now score more than the search expects, and the
+  search doesn't look for that. With dates in milliseconds, or saturated chances beside yes-or-no
+  signals, a better weight was missed in 1% to 6% of trials. With values such as 1e-30 beside 0 and
+  1, it was 8% to 23%. The question was settled at about 0.1%. The cost was up to 0.13 in quality
+  with 5 queries, and up to 0.01 with 100. Always measuring each sign's best offer removed three
+  quarters of the misses on the last kind and few of the others, and would slow every search.
 
 ## Rules that must always hold
 1. The tuned weights never rank my training queries worse than my starting weights did.
@@ -24,8 +30,8 @@ None.
   can beside a date in milliseconds or with a saturated probability. Quality then changes where no
   candidates cross, and measuring every readable weight there would take far too long. So if the
   best interval's weight falls short, the most promising weight of each power of ten is measured,
-  and the best of those wins. A better weight within a factor of 20 of such ties can still be
-  missed, even when tuning says that it converged.
+  while it promises more than the best so far, and the best of those wins. A better weight within a
+  factor of 20 of such ties can still be missed, even when tuning says that it converged.
 - Two queries are the same one when their ids are equal, byte for byte. "Shoes" and "shoes" are two
   queries, and may land on different sides.
 - Each place that a tie covers within the cutoff earns the mean grade of the whole tie, including

@@ -77,11 +77,12 @@ or `:frozen`. Signals needn't share a scale. Grades run from 0, for irrelevant, 
 `tune` fails with a `Problem` if a name or a query's id is used twice, a candidate has the wrong
 number of values, a number is NaN or beyond ±1e100, a starting weight breaks its sign limit, a query
 named in `holdout` doesn't exist, none of the named queries has candidates that differ in grade, or
-there's nothing left to train on.
+there's nothing left to train on, as when you name every usable query.
 
 Tied candidates count as the mean over all of their orders, as if you showed them in a random order.
-So a signal gains nothing just by breaking ties. On the page, "=" joins the tied grades of a query
-that got worse, as in "3 0=1", and ends the list if the tie goes on below the cutoff.
+So a signal that only breaks ties at random gains nothing on average. On the page, "=" joins the
+tied grades of a query that got worse, as in "3 0=1", and ends the list if the tie goes on below the
+cutoff.
 
 With a dozen signals, 10,000 queries of 100 candidates take about 10 seconds on four cores, and 450 MB
 (bench/main.stet). Memory grows with the candidates times the cutoff. Time grows with the pairs of a
@@ -91,7 +92,7 @@ saturated probability's do, can make it take six times as long.
 
 ## What's proved
 These hold for every call of `tune` that ends without a panic. "Quality" here is the package's own
-measure, and that it's NDCG is only tested.
+measure, and that it's NDCG, averaged over the orders of any ties, is only tested.
 - Training quality with the tuned weights is no lower than with the starting ones. That holds because
   each move is measured before it's kept.
 - A helpful signal's weight isn't negative, a harmful one's isn't positive, and a frozen one is
@@ -106,7 +107,7 @@ measure, and that it's NDCG is only tested.
   starting weights and with the tuned ones. A side's `before` and `after` are their means, rounded
   down to nine places.
 - `suffered` has each query whose quality fell, and no other. Each lists as many of that query's own
-  candidates as the cutoff counts. That they're the top ones is only tested.
+  candidates as the cutoff counts. That they're the top ones, and which of them tie, is only tested.
 - If `converged` is true, the search finds no move that gains more than `min_gain` for any weight
   that isn't frozen, with your limits, cutoff and digits. That it misses none is only tested.
 - Bad names, ids, counts and numbers are refused, as listed above. Other input is accepted if its
@@ -115,12 +116,14 @@ measure, and that it's NDCG is only tested.
   percentages that's only tested.
 
 ## What's only tested
-- That the quality which is measured and reported is NDCG, and that a setback's lists are the top of
-  each ranking, against the formula and a plain model.
+- That the quality which is measured and reported is the mean NDCG over every order of a query's
+  ties, against a list of all those orders and a plain model.
+- That a setback's lists are the top of each ranking, with its ties marked.
+- That a weight which moves keeps off every crossing that changes a query's quality.
 - That each move is a best one within its limit and digits, that no move is missed, and that `steps`
   lead from the start to the result. Whole calls are replayed against a search of every crossing.
   Where different scores agree to about 14 digits, as they can beside a date in milliseconds, a move
-  may be worse than a weight near which rounding ties them (NOTES.md).
+  may be missed, or be worse than a weight near which rounding ties them (NOTES.md).
 - Which `Problem` a refusal names, its message, and that `tune` doesn't panic on any floats.
 - The defaults, the size and stability of the held-out share, the order of `suffered`, the names in a
   formula, `weight` and `score`, and the printed page.

@@ -49,6 +49,7 @@ pub fn find_move(
   }
 }
 
+// The same, but it only keeps off the crossings that the profiles show, and the weights in `cuts`.
 fn best_move(
   weights: [F64],
   signal: Int,

@@ -117,7 +117,13 @@ fn readable_weights(points: [Crossing], digits: Int, is_allowed: fn(F64) -> Bool
 
 // A weight has to keep clear of the crossings at `points`, unless every query has the same quality
 // there as in the intervals to either side.
-fn is_clear_of(points: [Crossing], weights: [F64], signal: Int, examples: [Query], cutoff: Int) -> Bool {
+fn is_clear_of(
+  points: [Crossing],
+  weights: [F64],
+  signal: Int,
+  examples: [Query],
+  cutoff: Int,
+) -> Bool {
   weight = weights[signal]
   gaps = points.map(point => (weight - point.at).abs() - point.reach).filter(gap => gap > 0.0)
   if gaps.size == points.size { return true }
