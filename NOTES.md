@@ -8,6 +8,10 @@
   1, it was 8% to 23%. The question was settled at about 0.1%. The cost was up to 0.13 in quality
   with 5 queries, and up to 0.01 with 100. Always measuring each sign's best offer removed three
   quarters of the misses on the last kind and few of the others, and would slow every search.
+- **May the ninth place of a quality change, to make rule 5 exact?** Each place's discount is rounded
+  to nine places. So two rankings whose NDCG is equal by coincidence, as with a grade of 1 in first
+  place and a grade of 3 in seventh, can differ by a billionth, and that query is listed as worse.
+  Finer discounts would mend it, but would also move the last digit of other qualities.
 
 ## Rules that must always hold
 1. The tuned weights never rank my training queries worse than my starting weights did.
