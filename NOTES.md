@@ -1,17 +1,7 @@
 # Notes
 
 ## Open questions about the spec
-- **Is the limit on rule 6 still acceptable, now that it's met more often?** It's kept as settled
-  (see below). But a tie that rounding makes can now score more than the search expects, and the
-  search doesn't look for that. With dates in milliseconds, or saturated chances beside yes-or-no
-  signals, a better weight was missed in 1% to 6% of trials. With values such as 1e-30 beside 0 and
-  1, it was 8% to 23%. The question was settled at about 0.1%. The cost was up to 0.13 in quality
-  with 5 queries, and up to 0.01 with 100. Always measuring each sign's best offer removed three
-  quarters of the misses on the last kind and few of the others, and would slow every search.
-- **May the ninth place of a quality change, to make rule 5 exact?** Each place's discount is rounded
-  to nine places. So two rankings whose NDCG is equal by coincidence, as with a grade of 1 in first
-  place and a grade of 3 in seventh, can differ by a billionth, and that query is listed as worse.
-  Finer discounts would mend it, but would also move the last digit of other qualities.
+None.
 
 ## Rules that must always hold
 1. The tuned weights never rank my training queries worse than my starting weights did.
@@ -23,6 +13,10 @@
 6. When a weight moves, it moves into the best interval that its limit and its digits allow.
 7. If I name any query to hold out, I get held-out results or a refusal.
 8. A query's quality is the mean of its NDCG over every order of its tied candidates.
+9. No query has a say in the weights that cross-validate it. A fold's formula is exactly what plain
+   tuning gives on the other folds' queries alone.
+10. Asking for cross-validation changes nothing else in the report.
+11. Sign limits and frozen weights are kept in every fold, and held-out queries have no say in any.
 
 ## Other rules
 - Ranking quality is NDCG over the top 10, or another cutoff, with the grade itself as the gain. A
@@ -36,6 +30,9 @@
   best interval's weight falls short, the most promising weight of each power of ten is measured,
   while it promises more than the best so far, and the best of those wins. A better weight within a
   factor of 20 of such ties can still be missed, even when tuning says that it converged.
+- Two rankings whose NDCG is equal by coincidence, as with a grade of 1 in first place and a grade of
+  3 in seventh, have exactly the same quality. Only past place 8,190, or with a tie of more than 40
+  candidates, might rounding still set them a billionth apart.
 - Two queries are the same one when their ids are equal, byte for byte. "Shoes" and "shoes" are two
   queries, and may land on different sides.
 - Each place that a tie covers within the cutoff earns the mean grade of the whole tie, including
@@ -58,3 +55,16 @@
   If every named query would be, the call is refused. An empty list holds nothing out.
 - Names that take every usable query are refused for leaving none to train on. An unknown name is
   reported ahead of both refusals, and input with no usable query is refused for too few queries.
+- Folds are dealt in turn, in the order of a hash of each training id and the seed. So the first folds
+  are the larger ones, and adding a query may move many others.
+- A fold's ids are its training queries, in the order that the queries were given, whatever order its
+  list had. Equal cross-validated losses are in that order too.
+- Only a number of folds is refused for being above the number of training queries. With too many
+  lists, the refusal names a query that's listed twice or a list with no training query.
+- A training query that's twice in one list is listed twice. A held-out or skipped one may be listed
+  any number of times.
+- Of several faults of one kind in the folds, a refusal names the first that's met in reading the
+  lists. Of several queries in no list, it names the first that was given.
+- The gain and each end of its interval are rounded to the nearest billionth, and the verdict goes by
+  those numbers. The means before and after are rounded down, as a side's are, so the gain can be a
+  billionth from their difference.
