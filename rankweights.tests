@@ -431,3 +431,24 @@ test "breaking a tie within one grade changes nothing" {
     and change_of(side) == "0.9070 to 0.9070"
     and side.after == side.before
 }
+
+test "a query doesn't suffer from a ranking that's just as good" {
+  shuffled = query("shuffled", [
+    (1, [8.0, -7.0]),
+    (2, [7.0, 0.0]),
+    (0, [6.0, 0.0]),
+    (0, [5.0, 0.0]),
+    (0, [4.0, 0.0]),
+    (0, [3.0, 0.0]),
+    (0, [2.0, 6.0]),
+    (3, [1.0, 1.0]),
+  ])
+
+  // Its top grades go from 1 2 0 0 0 0 0 to 0 2 0 0 0 0 3.
+  options = Options { holdout: :named(["shuffled"]), cutoff: 7 }
+  found = tune(title_and(), [query_a(), shuffled], options)
+  expect found.formula.weights == [1.0, 1.0] and found.suffered.is_empty()
+  expect found.held_out is some(side)
+    and change_of(side) == "0.4750 to 0.4750"
+    and side.after == side.before
+}

@@ -14,15 +14,19 @@ pub const full_points = 1_000_000_000
 // NDCG as callers see it, from 0 to 1. One unit is one point.
 pub type Quality = Decimal(9)
 
-// What a grade of 1 earns in first place.
-const first_place_discount = 1e9
+// A discount is rounded to a whole number of steps, and first place has this many.
+const first_place_steps = 1e9
+
+// Each number up to 12 divides this, so a half or a third of a discount is exact.
+const units_per_step = 27_720
 
 // A candidate's worth is the mean grade of those that it ties with, itself included. Counting that
 // in place of its grade gives the mean NDCG over every order of the tie. It's a whole number of
 // units, so that gains add up exactly, and a tie within one grade is worth just that grade.
 pub type Worth = Int
 
-const units_per_grade = 1 << 52
+// Each number up to 40 divides this, so the mean of a tie of that size is exact.
+const units_per_grade = 5_342_931_457_063_200
 
 pub fn worth_of(grade: u8) -> Worth { Int(grade) * units_per_grade }
 
@@ -65,7 +69,7 @@ pub fn top(weights: [F64], query: Query, cutoff: Cutoff) -> List<Entry> {
 pub type Yardstick { discounts: List<Int>, ideal_gain: i128 }
 
 pub fn Yardstick.new(query: Query, cutoff: Cutoff) -> Yardstick {
-  discounts = List.filled_by(min(cutoff, query.candidates.size), discount)
+  discounts = discounts_of(min(cutoff, query.candidates.size))
   var grades = query.candidates.map(candidate => candidate.grade)
   grades.sort()
   grades.reverse()
@@ -74,9 +78,26 @@ pub fn Yardstick.new(query: Query, cutoff: Cutoff) -> Yardstick {
   Yardstick { discounts, ideal_gain }
 }
 
-// Places count from 0.
-fn discount(place: Int) -> Int {
-  (first_place_discount / F64(place + 2).log2()).round().to_int() else panic("it's at most 1e9")
+// Place p, counting from 0, is discounted by log2(p + 2). So where p + 2 is the kth power of a
+// base, it earns 1/k of what the base's place does. Those shares are kept exact, or else two
+// rankings that are equally good could come out a billionth apart.
+fn discounts_of(place_count: Size) -> List<Int> {
+  var discounts = List.filled(place_count, 0)
+  for place in 0..place_count {
+    if discounts[place] != 0 { continue }
+    base = place + 2
+    steps = (first_place_steps / F64(base).log2()).round().to_int() else panic("it's at most 1e9")
+    discounts[place] = steps * units_per_step
+
+    var power = base * base, exponent = 2
+    while power - 2 < place_count {
+      discounts[power - 2] = discounts[place] / exponent
+      power *= base
+      exponent += 1
+    }
+  }
+
+  discounts
 }
 
 // What a candidate of this worth earns in this place.

@@ -43,3 +43,39 @@ test "points agree with the formula for NDCG" (grades: List<u8>, cutoff: Cutoff)
   expected = plain_dcg(grades, cutoff) / plain_dcg(grades.sorted().reversed(), cutoff)
   expect (ndcg_of(grades, cutoff) - expected).abs() < 1e-8
 }
+
+// A query whose only relevant candidates are in these places, which count from 1.
+fn with_grades_at(size: Int, placed: [(Int, u8)]) -> Query {
+  var grades = List.filled(size, u8(0))
+  for (place, grade) in placed { grades[place - 1] = grade }
+  ranked(grades)
+}
+
+test "rankings that are equally good by coincidence get the same points" {
+  // Seventh place earns a third of what first does, and eighth earns half of what second does.
+  other = u8(each(0, 1, 2, 7))
+  for grade in 1..=85 {
+    (one, two, three) = (u8(grade), u8(2 * grade), u8(3 * grade))
+    expect points([1.0], with_grades_at(9, [(1, one), (4, other), (9, three)]), 8)
+      == points([1.0], with_grades_at(9, [(7, three), (4, other), (9, one)]), 8)
+    expect points([1.0], with_grades_at(9, [(2, one), (4, other), (9, two)]), 8)
+      == points([1.0], with_grades_at(9, [(8, two), (4, other), (9, one)]), 8)
+  }
+}
+
+test "a place's share of an earlier place is exact, down to place 8,190" {
+  yardstick = Yardstick(with_grades_at(8190, [(1, 1)]), 8190)
+  for base in 2..=90 {
+    for exponent in 2..=12 {
+      if F64(base).powi(exponent) > 8191.0 { break }
+      expect yardstick.gain(worth_of(u8(exponent)), base.pow(exponent) - 2)
+        == yardstick.gain(worth_of(1), base - 2)
+    }
+  }
+}
+
+test "a tie of up to 40 shares its grades exactly" {
+  size = each(2..=40)
+  tied = query("q", List.filled_by(size, i => (u8(Int(i == 0)), List.filled(1, 0.0))))
+  expect ranking([1.0], tied).sum(entry => entry.worth) == worth_of(1)
+}
