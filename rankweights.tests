@@ -279,6 +279,8 @@ test "any floats at all are either refused or tuned on" (
       :duplicate_signal(_) | :duplicate_query(_) | :wrong_value_count(_) | :unknown_query(_) =>
         false
       :nothing_to_evaluate | :all_held_out => false
+      :too_few_folds | :too_many_folds | :unknown_query_in_fold(_) => false
+      :query_listed_twice(_) | :query_in_no_fold(_) | :empty_fold(_) => false
     }
 
     return

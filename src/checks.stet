@@ -16,6 +16,12 @@ pub type Problem =
   | too_few_queries
   | nothing_to_evaluate
   | all_held_out
+  | too_few_folds
+  | too_many_folds
+  | unknown_query_in_fold(Text)
+  | query_listed_twice(Text)
+  | query_in_no_fold(Text)
+  | empty_fold(Int)
 
 pub Problem is Shown {
   fn text(self) -> Text {
@@ -32,6 +38,12 @@ pub Problem is Shown {
       :nothing_to_evaluate => "no held-out query has candidates that differ in grade"
       :all_held_out =>
         "all the queries whose candidates differ in grade are held out, so none is left to train on"
+      :too_few_folds => "cross-validation needs at least two folds"
+      :too_many_folds => "there are more folds than training queries"
+      :unknown_query_in_fold(id) => "query {id} is listed in a fold, but no query has that id"
+      :query_listed_twice(id) => "training query {id} is listed twice in the folds"
+      :query_in_no_fold(id) => "training query {id} isn't listed in any fold"
+      :empty_fold(fold) => "fold {fold} has no training query"
     }
   }
 }

@@ -60,3 +60,13 @@ test message {
 
 expect message(:wrong_value_count(Place { query: "q", position: 2 }))
   == "candidate 2 of query q doesn't have one value for each signal"
+
+test "a refusal of folds names its query or its fold" {
+  expect message(:too_few_folds) == "cross-validation needs at least two folds"
+  expect message(:too_many_folds) == "there are more folds than training queries"
+  expect message(:unknown_query_in_fold("q"))
+    == "query q is listed in a fold, but no query has that id"
+  expect message(:query_listed_twice("q")) == "training query q is listed twice in the folds"
+  expect message(:query_in_no_fold("q")) == "training query q isn't listed in any fold"
+  expect message(:empty_fold(2)) == "fold 2 has no training query"
+}

@@ -95,6 +95,13 @@ pub fn split(queries: [Query], holdout: Holdout, seed: u64) -> Split fails Probl
 // examples grow, few queries that were once trained on come to be evaluated on.
 fn drawn_ids(queries: [Query], percent: Percent, seed: u64) -> Set<Text> {
   if percent == 0 { return Set() }
+  ids = shuffled_ids(queries, seed)
+  count = max(1, min((ids.size * percent + 50) / 100, ids.size - 1))
+  Set.of(ids.first_items(count))
+}
+
+// The ids of the informative queries, in an order that only those ids and the seed decide.
+pub fn shuffled_ids(queries: [Query], seed: u64) -> List<Text> {
   var key = [u8(0); 16]
   key[..8].copy_from(seed.le_bytes())
 
@@ -104,8 +111,7 @@ fn drawn_ids(queries: [Query], percent: Percent, seed: u64) -> Set<Text> {
   }
 
   tickets.sort()
-  count = max(1, min((tickets.size * percent + 50) / 100, tickets.size - 1))
-  Set.of(tickets.first_items(count).map(ticket => ticket.1))
+  tickets.map(ticket => ticket.1)
 }
 
 fn named_ids(queries: [Query], ids: [Text]) -> Set<Text> fails Problem {
