@@ -6,6 +6,9 @@ pub module
 
 import ./src/ascent
 import ./src/checks
+import ./src/cross_validation
+import ./src/estimate
+import ./src/folds
 import ./src/formula
 import ./src/holdout
 import ./src/ndcg
@@ -24,6 +27,7 @@ pub type Candidate = queries.Candidate
 pub type Options = options.Options
 pub type Holdout = holdout.Holdout
 pub type Percent = holdout.Percent
+pub type Folds = folds.Folds
 pub type Cutoff = ndcg.Cutoff
 pub type Digits = readable.Digits
 pub type Gain = options.Gain
@@ -37,11 +41,16 @@ pub type Outcome = results.Outcome
 pub type Setback = results.Setback
 pub type Side = results.Side
 pub type Step = ascent.Step
+pub type CrossValidation = cross_validation.CrossValidation
+pub type Fold = cross_validation.Fold
+pub type FoldOutcome = cross_validation.FoldOutcome
+pub type Estimate = estimate.Estimate
+pub type Verdict = estimate.Verdict
 pub type Problem = checks.Problem
 pub type Place = checks.Place
 
-// Holds some queries out, tunes the weights on the rest, and reports how every query fared. The
-// same arguments always give the same report.
+// Holds some queries out, tunes the weights on the rest, and reports how every query fared. If
+// the options give folds, it cross-validates too. The same arguments always give the same report.
 pub fn tune(signals: [Signal], queries: [Query], options: Options = Options {}) -> Report
     fails Problem {
   // Bad input is refused, and good input is accepted if it can be divided.
@@ -154,6 +163,13 @@ pub fn tune(signals: [Signal], queries: [Query], options: Options = Options {}) 
   checks.check_signals(signals)
   checks.check_queries(queries, names)
   sides = holdout.split(queries, options.holdout, options.seed)
+  validated = if options.folds is some(asked) {
+    division = folds.divide(queries, sides.training, asked, options.seed)
+    cross_validation.cross_validate(signals, sides.training, division, options)
+  } else {
+    none
+  }
+
   tuned = ascent.ascend(signals, sides.training, options)
 
   comparison = Comparison {
@@ -180,5 +196,6 @@ pub fn tune(signals: [Signal], queries: [Query], options: Options = Options {}) 
     skipped: queries.filter_map(query => if query.is_informative() { none } else { query.id }),
     steps: tuned.steps,
     converged: tuned.converged,
+    cross_validation: validated,
   }
 }

@@ -53,6 +53,7 @@ test "the defaults are those in the README" {
     digits: 3,
     min_gain: 0.0001,
     max_rounds: 25,
+    folds: none,
   }
 
   expect Signal { name: "a" } == Signal { name: "a", start: 0.0, limit: :free }

@@ -1,3 +1,4 @@
+import ./folds { Folds }
 import ./holdout { Holdout }
 import ./ndcg { Cutoff, Quality }
 import ./readable { Digits }
@@ -7,7 +8,7 @@ pub type Gain = Quality where 0 <= it <= 1
 pub data Options {
   // Which queries are kept out of training, to evaluate on.
   holdout: Holdout = :percent(20),
-  // Another seed draws other queries for a percentage.
+  // Another seed draws other queries for a percentage, and deals a number of folds afresh.
   seed: u64 = 0,
   // How many of the top places count toward a query's quality.
   cutoff: Cutoff = 10,
@@ -17,4 +18,6 @@ pub data Options {
   min_gain: Gain = 0.0001,
   // A round tries each weight once. Tuning stops sooner if a round moves none.
   max_rounds: Size = 25,
+  // The folds to cross-validate the training queries in, if any.
+  folds: Folds? = none,
 }

@@ -1,5 +1,6 @@
 import unicode
 import ./ascent { Step }
+import ./cross_validation { CrossValidation }
 import ./formula { Formula }
 import ./ndcg { Quality }
 import ./queries { Candidate }
@@ -18,6 +19,8 @@ pub data Report {
   steps: List<Step>,
   // This is false if tuning stopped because it ran out of rounds.
   converged: Bool,
+  // This is none unless the options give folds.
+  cross_validation: CrossValidation? = none,
 }
 
 // The outcomes of the held-out queries, if there are any.

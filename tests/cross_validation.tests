@@ -1,0 +1,135 @@
+// Worked cases of cross-validation. The title is frozen at 1, and extra starts at 0.
+import rankweights { CrossValidation, Folds, Limit, Options, Quality, Query, Report, Signal, tune }
+import /src/helpers { query }
+
+fn title_and_extra(limit: Limit = :free) -> List<Signal> {
+  [Signal { name: "title", start: 1.0, limit: :frozen }, Signal { name: "extra", limit }]
+}
+
+// A query whose id starts with u wants extra to go up, and one with d wants it to go down.
+fn example(id: Str) -> Query {
+  if id == "flat" { return query(id, [(1, [1.0, 0.0]), (1, [0.0, 0.0])]) }
+  (relevant, irrelevant) = if id.starts_with("u") { (1.0, 0.0) } else { (0.0, 1.0) }
+  query(id, [(1, [1.0, relevant]), (0, [1.0, irrelevant])])
+}
+
+fn ids(words: Str) -> List<Text> { words.words().map(word => Text(word)) }
+
+fn examples(words: Str) -> List<Query> { ids(words).map(id => example(id)) }
+
+// Reads "u1 u2 / u3" as two lists.
+fn listed(lists: Str) -> Folds { :listed(lists.split('/').map(list => ids(list))) }
+
+// Tunes on just the queries that are listed.
+fn tuned_in(lists: Str, limit: Limit = :free, max_rounds: Size = 25) -> Report {
+  options = Options { holdout: :percent(0), folds: listed(lists), max_rounds }
+  tune(title_and_extra(limit), examples(lists.replace("/", "")), options)
+}
+
+fn validation(report: Report) -> CrossValidation {
+  report.cross_validation else panic("folds were given")
+}
+
+fn short(quality: Quality) -> Text { F64(quality).to_fixed(4) }
+
+fn change_of(found: CrossValidation) -> Text { "{short(found.before)} to {short(found.after)}" }
+
+fn estimate_of(found: CrossValidation) -> Text {
+  estimate = found.estimate
+  "{short(estimate.gain)} ({short(estimate.low)} to {short(estimate.high)}) {estimate.verdict.title}"
+}
+
+fn extras(found: CrossValidation) -> List<F64> { found.folds.map(fold => fold.formula.weights[1]) }
+
+fn losses(found: CrossValidation) -> List<Text> { found.suffered.map(outcome => outcome.query) }
+
+const ten = "u1 u2 u3 u4 u5 u6 u7 u8 u9 u10"
+
+fn dealt_in_five(queries: [Query]) -> CrossValidation {
+  validation(tune(title_and_extra(), queries, Options { holdout: :percent(0), folds: :count(5) }))
+}
+
+test "ten queries that agree are dealt in pairs, and are better" {
+  found = dealt_in_five(examples(ten))
+  expect found.folds.map(fold => fold.queries.size) == [2, 2, 2, 2, 2]
+  expect dealt_in_five(examples(ten).reversed()).folds.map(fold => fold.queries.reversed())
+    == found.folds.map(fold => fold.queries)
+  expect change_of(found) == "0.8155 to 1.0000"
+  expect estimate_of(found) == "0.1845 (0.1845 to 0.1845) better"
+}
+
+test "nine queries are too few for a verdict" {
+  found = dealt_in_five(examples(ten)[..9])
+  expect found.folds.map(fold => fold.queries.size) == [2, 2, 2, 2, 1]
+  expect change_of(found) == "0.8155 to 1.0000"
+  expect estimate_of(found) == "0.1845 (0.1845 to 0.1845) too few queries"
+}
+
+const opposed = "u1 u2 u3 u4 u5 u6 / d1 d2 d3 d4 d5 d6"
+
+test "folds that disagree are worse, though the final formula hurts no query" {
+  report = tuned_in(opposed)
+  found = validation(report)
+  expect extras(found) == [-1.0, 1.0] and found.folds.all(fold => fold.converged)
+  expect change_of(found) == "0.8155 to 0.6309" and found.estimate.verdict == :worse
+  expect losses(found) == ids(opposed.replace("/", ""))
+  expect report.formula.weights == [1.0, 0.0] and report.suffered.is_empty()
+}
+
+test "a sign limit is kept in each fold" {
+  found = validation(tuned_in(opposed, :helpful))
+  expect extras(found) == [0.0, 1.0] and change_of(found) == "0.8155 to 0.7232"
+  expect estimate_of(found) == "-0.0923 (-0.1479 to -0.0366) worse"
+  expect losses(found) == ids("d1 d2 d3 d4 d5 d6")
+}
+
+test "with no rounds, no fold converges and nothing is gained" {
+  found = validation(tuned_in(opposed, max_rounds: 0))
+  expect estimate_of(found) == "0.0000 (0.0000 to 0.0000) unclear"
+  expect found.folds.map(fold => fold.converged) == [false, false]
+}
+
+test "a gain is only better if its interval is above zero" {
+  expect estimate_of(validation(tuned_in("u1 u2 u3 u4 d1 / u5 u6 u7 u8 d2")))
+    == "0.1107 (0.0123 to 0.2091) better"
+  expect estimate_of(validation(tuned_in("u1 u2 u3 u4 d1 / u5 u6 u7 d3 d2")))
+    == "0.0738 (-0.0389 to 0.1866) unclear"
+}
+
+test "the means are over queries, and not over folds" {
+  expect change_of(validation(tuned_in("u1 u2 u3 d1 / u4"))) == "0.8155 to 0.9262"
+}
+
+fn with_hold_out(folds: Folds?) -> Report {
+  options = Options { holdout: :named(ids("d1 d2 d3 d4 d5 d6")), folds }
+  tune(title_and_extra(), examples("u1 u2 u3 u4 d1 d2 d3 d4 d5 d6 flat"), options)
+}
+
+test "held-out and skipped queries take no part, and the rest of the report stays as it was" {
+  report = with_hold_out(each(Folds.count(2), listed("u1 u2 d1 flat / u3 u4")))
+  found = validation(report)
+  expect found.folds.map(fold => fold.queries.size) == [2, 2]
+  expect found.folds.flat_map(fold => fold.queries).sorted() == ids("u1 u2 u3 u4")
+  expect extras(found) == [1.0, 1.0] and change_of(found) == "0.8155 to 1.0000"
+  expect Report { ..report, cross_validation: none } == with_hold_out(none)
+  expect report.suffered.map(setback => setback.query) == ids("d1 d2 d3 d4 d5 d6")
+}
+
+test "folds that can't work are refused" {
+  expect with_hold_out(:count(4)) succeeds
+  expect with_hold_out(:count(1)) fails :too_few_folds
+  expect with_hold_out(listed("u1 u2 u3 u4")) fails :too_few_folds
+  expect with_hold_out(:count(5)) fails :too_many_folds
+  expect with_hold_out(listed("u1 u2 zz / u2 u3")) fails :unknown_query_in_fold("zz")
+  expect with_hold_out(listed("u1 u2 / u2 u3")) fails :query_listed_twice("u2")
+  expect with_hold_out(listed("u1 u2 / u3")) fails :query_in_no_fold("u4")
+  expect with_hold_out(listed("u1 u2 u3 u4 / d1 flat")) fails :empty_fold(2)
+}
+
+test "other refusals come before those of folds" {
+  options = Options { folds: :count(1) }
+  expect tune(title_and_extra(), examples("u1 u1"), options) fails :duplicate_query("u1")
+  expect tune(title_and_extra(), examples("flat"), options) fails :too_few_queries
+  naming_zz = Options { ..options, holdout: :named(["zz"]) }
+  expect tune(title_and_extra(), examples("u1 u2"), naming_zz) fails :unknown_query("zz")
+}
