@@ -44,6 +44,7 @@ pub type Step = ascent.Step
 pub type CrossValidation = cross_validation.CrossValidation
 pub type Fold = cross_validation.Fold
 pub type FoldOutcome = cross_validation.FoldOutcome
+pub type WeightRange = cross_validation.WeightRange
 pub type Estimate = estimate.Estimate
 pub type Verdict = estimate.Verdict
 pub type Problem = checks.Problem

@@ -15,6 +15,10 @@ pub data Fold { queries: List<Text>, formula: Formula, converged: Bool }
 // One query's quality with the starting weights and with its fold's formula. Folds count from 1.
 pub data FoldOutcome { query: Text, fold: Int, before: Quality, after: Quality }
 
+// A signal's lowest and highest weight over the folds. It's unsteady unless its weights are all
+// positive, all negative or all zero.
+pub data WeightRange { signal: Text, lowest: F64, highest: F64, is_unsteady: Bool }
+
 pub data CrossValidation {
   folds: List<Fold>,
   // The mean quality over the training queries.
@@ -25,6 +29,8 @@ pub data CrossValidation {
   // Every query that got worse under its fold's formula, with the largest loss first.
   suffered: List<FoldOutcome>,
   estimate: Estimate,
+  // One for each signal, in the order that they were declared.
+  weights: List<WeightRange>,
 }
 
 pub fn cross_validate(
@@ -50,6 +56,10 @@ pub fn cross_validate(
   var suffered = outcomes.filter(outcome => outcome.after < outcome.before)
   suffered.sort_by_int(outcome => outcome.change())
 
+  weights = List.filled_by(signals.size, i => {
+    range_of(signals[i].name, tuned.map(fold => fold.formula.weights[i]))
+  })
+
   CrossValidation {
     folds: tuned,
     before: ndcg.mean(outcomes.sum(outcome => outcome.before.units), outcomes.size),
@@ -57,6 +67,7 @@ pub fn cross_validate(
     outcomes,
     suffered,
     estimate: estimate.of_changes(outcomes.map(outcome => outcome.change())),
+    weights,
   }
 }
 
@@ -78,4 +89,17 @@ fn tune_fold(
     formula: Formula { names: signals.map(signal => signal.name), weights: tuned.weights },
     converged: tuned.converged,
   }
+}
+
+fn range_of(signal: Str, weights: [F64]) -> WeightRange {
+  require not weights.is_empty()
+
+  var lowest = weights[0], highest = weights[0]
+  for weight in weights {
+    if weight < lowest { lowest = weight }
+    if weight > highest { highest = weight }
+  }
+
+  is_steady = lowest > 0.0 or highest < 0.0 or lowest == highest
+  WeightRange { signal, lowest, highest, is_unsteady: not is_steady }
 }

@@ -1,6 +1,6 @@
 import unicode
 import ./ascent { Step }
-import ./cross_validation { CrossValidation }
+import ./cross_validation { CrossValidation, FoldOutcome, WeightRange }
 import ./formula { Formula }
 import ./ndcg { Quality }
 import ./queries { Candidate }
@@ -37,7 +37,7 @@ pub spec fn Report.lists_exactly_its_losses(self) -> Bool {
     }
 }
 
-// A page for a person to read. It lists every query that got worse.
+// A page for a person to read. It lists every query that got worse with the final formula.
 pub Report is Shown {
   fn text(self) -> Text {
     var sections: List<Text> = ["score = {@formula}", @weights_table(), @quality_table()]
@@ -52,6 +52,7 @@ pub Report is Shown {
     }
 
     sections.push(if @suffered.is_empty() { "No query got worse." } else { @suffered_table() })
+    if @cross_validation is some(validated) { sections.append(validation_sections(validated)) }
     sections.map(section => section.trim_end()).join("\n\n")
   }
 }
@@ -67,20 +68,32 @@ fn Report.weights_table(self) -> Text {
 
 fn Report.quality_table(self) -> Text {
   var rows: List<List<Text>> = [["NDCG", "queries", "before", "after", "better", "worse"]]
-  rows.push(quality_row(:training, @training))
-  if @held_out is some(held) { rows.push(quality_row(:held_out, held)) }
+  rows.push(quality_row(Side.training.title, @training))
+  if @held_out is some(held) { rows.push(quality_row(Side.held_out.title, held)) }
+  if @cross_validation is some(validated) {
+    rows.push(quality_row("cross-validated", without_folds(validated)))
+  }
+
   unicode.format_table(rows, [:left, :right, :right, :right, :right, :right])
 }
 
-fn quality_row(side: Side, results: Results) -> List<Text> {
+fn quality_row(title: Str, results: Results) -> List<Text> {
   [
-    side.title,
+    title,
     "{results.outcomes.size}",
     short(results.before),
     short(results.after),
     "{results.outcomes.count(outcome => outcome.after > outcome.before)}",
     "{results.outcomes.count(outcome => outcome.after < outcome.before)}",
   ]
+}
+
+fn without_folds(validated: CrossValidation) -> Results {
+  outcomes = validated.outcomes.map(outcome => {
+    Outcome { query: outcome.query, before: outcome.before, after: outcome.after }
+  })
+
+  Results { before: validated.before, after: validated.after, outcomes }
 }
 
 fn Report.suffered_table(self) -> Text {
@@ -99,6 +112,50 @@ fn Report.suffered_table(self) -> Text {
   }
 
   unicode.format_table(rows, [:left, :left, :right, :right])
+}
+
+fn validation_sections(validated: CrossValidation) -> List<Text> {
+  estimate = validated.estimate
+  interval = "{short(estimate.low)} to {short(estimate.high)}"
+  var sections: List<Text> = [
+    "Cross-validated gain: {short(estimate.gain)} ({interval}), {estimate.verdict.title}.",
+  ]
+
+  unfinished = validated.folds.count(fold => not fold.converged)
+  if unfinished > 0 {
+    sections.push("{unfinished.with_noun("fold", "folds")} ran out of rounds.")
+  }
+
+  sections.push(ranges_table(validated.weights))
+  if not validated.suffered.is_empty() { sections.push(losses_table(validated.suffered)) }
+  sections
+}
+
+fn ranges_table(ranges: [WeightRange]) -> Text {
+  var rows: List<List<Text>> = [["over the folds", "lowest", "highest"]]
+  for range in ranges {
+    var row: List<Text> = [range.signal, "{range.lowest}", "{range.highest}"]
+    if range.is_unsteady { row.push("unsteady") }
+    rows.push(row)
+  }
+
+  unicode.format_table(rows, [:left, :right, :right])
+}
+
+const max_losses_shown = 10
+
+fn losses_table(losses: [FoldOutcome]) -> Text {
+  var rows: List<List<Text>> = [["cross-validated loss", "fold", "before", "after"]]
+  for loss in losses.first_items(max_losses_shown) {
+    rows.push([loss.query, "{loss.fold}", short(loss.before), short(loss.after)])
+  }
+
+  shown = unicode.format_table(rows, [:left, :right, :right, :right])
+  if losses.size > max_losses_shown {
+    "{shown}and {losses.size - max_losses_shown} more"
+  } else {
+    shown
+  }
 }
 
 fn short(quality: Quality) -> Text { F64(quality).to_fixed(4) }

@@ -43,6 +43,10 @@ fn extras(found: CrossValidation) -> List<F64> { found.folds.map(fold => fold.fo
 
 fn losses(found: CrossValidation) -> List<Text> { found.suffered.map(outcome => outcome.query) }
 
+fn unsteady(found: CrossValidation) -> List<Text> {
+  found.weights.filter(range => range.is_unsteady).map(range => range.signal)
+}
+
 const ten = "u1 u2 u3 u4 u5 u6 u7 u8 u9 u10"
 
 fn dealt_in_five(queries: [Query]) -> CrossValidation {
@@ -55,7 +59,7 @@ test "ten queries that agree are dealt in pairs, and are better" {
   expect dealt_in_five(examples(ten).reversed()).folds.map(fold => fold.queries.reversed())
     == found.folds.map(fold => fold.queries)
   expect change_of(found) == "0.8155 to 1.0000"
-  expect estimate_of(found) == "0.1845 (0.1845 to 0.1845) better"
+  expect estimate_of(found) == "0.1845 (0.1845 to 0.1845) better" and unsteady(found).is_empty()
 }
 
 test "nine queries are too few for a verdict" {
@@ -72,6 +76,8 @@ test "folds that disagree are worse, though the final formula hurts no query" {
   found = validation(report)
   expect extras(found) == [-1.0, 1.0] and found.folds.all(fold => fold.converged)
   expect change_of(found) == "0.8155 to 0.6309" and found.estimate.verdict == :worse
+  expect found.weights.map(range => (range.lowest, range.highest)) == [(1.0, 1.0), (-1.0, 1.0)]
+  expect unsteady(found) == ["extra"]
   expect losses(found) == ids(opposed.replace("/", ""))
   expect report.formula.weights == [1.0, 0.0] and report.suffered.is_empty()
 }
@@ -80,12 +86,12 @@ test "a sign limit is kept in each fold" {
   found = validation(tuned_in(opposed, :helpful))
   expect extras(found) == [0.0, 1.0] and change_of(found) == "0.8155 to 0.7232"
   expect estimate_of(found) == "-0.0923 (-0.1479 to -0.0366) worse"
-  expect losses(found) == ids("d1 d2 d3 d4 d5 d6")
+  expect losses(found) == ids("d1 d2 d3 d4 d5 d6") and unsteady(found) == ["extra"]
 }
 
 test "with no rounds, no fold converges and nothing is gained" {
   found = validation(tuned_in(opposed, max_rounds: 0))
-  expect estimate_of(found) == "0.0000 (0.0000 to 0.0000) unclear"
+  expect estimate_of(found) == "0.0000 (0.0000 to 0.0000) unclear" and unsteady(found).is_empty()
   expect found.folds.map(fold => fold.converged) == [false, false]
 }
 
@@ -132,4 +138,62 @@ test "other refusals come before those of folds" {
   expect tune(title_and_extra(), examples("flat"), options) fails :too_few_queries
   naming_zz = Options { ..options, holdout: :named(["zz"]) }
   expect tune(title_and_extra(), examples("u1 u2"), naming_zz) fails :unknown_query("zz")
+}
+
+test "the page shows the verdict, the unsteady signals and ten losses, and counts the rest" {
+  expect "{tuned_in(opposed)}" == """
+    score = 1 * title
+
+    signal  start  tuned
+    title       1      1
+    extra       0      0
+
+    NDCG             queries  before   after  better  worse
+    training              12  0.8155  0.8155       0      0
+    cross-validated       12  0.8155  0.6309       0     12
+
+    No query got worse.
+
+    Cross-validated gain: -0.1845 (-0.1845 to -0.1845), worse.
+
+    over the folds  lowest  highest
+    title                1        1
+    extra               -1        1  unsteady
+
+    cross-validated loss  fold  before   after
+    u1                       1  0.8155  0.6309
+    u2                       1  0.8155  0.6309
+    u3                       1  0.8155  0.6309
+    u4                       1  0.8155  0.6309
+    u5                       1  0.8155  0.6309
+    u6                       1  0.8155  0.6309
+    d1                       2  0.8155  0.6309
+    d2                       2  0.8155  0.6309
+    d3                       2  0.8155  0.6309
+    d4                       2  0.8155  0.6309
+    and 2 more
+    """
+}
+
+test "the page only counts losses past the tenth, and has no table for none" {
+  expect "{tuned_in("u1 u2 u3 u4 u5 / d1 d2 d3 d4 d5")}".ends_with("2  0.8155  0.6309")
+  expect "{tuned_in("u1 u2 u3 u4 u5 / d1 d2 d3 d4 d5 d6")}".ends_with("\nand 1 more")
+  expect not "{tuned_in("u1 / u2")}".contains("loss")
+}
+
+test "the page has the held-out row too, and gives the interval from low to high" {
+  expect "{with_hold_out(:count(2))}".contains("""
+    held out               6  0.8155  0.6309       0      6
+    cross-validated        4  0.8155  1.0000       4      0
+    """)
+  expect "{tuned_in("u1 u2 u3 u4 d1 / u5 u6 u7 d3 d2")}".contains(
+    "\nCross-validated gain: 0.0738 (-0.0389 to 0.1866), unclear.\n"
+  )
+}
+
+test "the page says how many folds ran out of rounds" {
+  expect "{tuned_in(opposed, max_rounds: 0)}".contains("\n2 folds ran out of rounds.\n")
+
+  // One round is enough to see that a helpful weight should stay at 0, but not after it has moved.
+  expect "{tuned_in(opposed, :helpful, 1)}".contains("\n1 fold ran out of rounds.\n")
 }
