@@ -1,8 +1,8 @@
 // Tunes a dozen signals on made-up queries, and checks that the result is nearly as good as the
 // hidden formula that the grades came from. Its arguments are the count of queries, the count of
-// candidates in each, and the cutoff.
+// candidates in each, the cutoff, and optionally a number of folds to cross-validate in.
 import random
-import rankweights { Candidate, Cutoff, Options, Query, Results, Signal }
+import rankweights { Candidate, Cutoff, Folds, Options, Query, Results, Signal }
 
 // A signal's values are about `scale` in size, and the hidden formula's weight is worth / scale.
 data Source { scale: F64, worth: F64, is_flag: Bool = false }
@@ -42,9 +42,13 @@ fn held_out(report: rankweights.Report) -> Results {
 
 fn main() -> u8 {
   numbers = Env.args().map(arg => Cutoff.of(arg.to_int() else 0))
-  [some(query_count), some(candidate_count), some(cutoff)] = numbers else {
-    Log.line("usage: bench QUERIES CANDIDATES CUTOFF")
-    return 2
+  (query_count, candidate_count, cutoff, folds): (Int, Int, Cutoff, Folds?) = match numbers {
+    [some(a), some(b), some(c)] => (a, b, c, none)
+    [some(a), some(b), some(c), some(count)] => (a, b, c, :count(count))
+    else => {
+      Log.line("usage: bench QUERIES CANDIDATES CUTOFF [FOLDS]")
+      return 2
+    }
   }
 
   var rng = random.new(1), queries = List<Query>()
@@ -56,7 +60,7 @@ fn main() -> u8 {
 
   guessed = List.filled_by(sources.size, i => Signal { name: "s{i}", start: 1.0 })
   began = Clock.monotonic()
-  report = rankweights.tune(guessed, queries, Options { cutoff })
+  report = rankweights.tune(guessed, queries, Options { cutoff, folds })
   Console.print("{report.steps.size} moves in {Clock.monotonic() - began}: {report.formula}")
 
   hidden = List.filled_by(sources.size, i => Signal {
@@ -64,10 +68,18 @@ fn main() -> u8 {
     start: sources[i].worth / sources[i].scale,
   })
 
-  best = held_out(rankweights.tune(hidden, queries, Options { cutoff, max_rounds: 0 })).after
+  ideal = rankweights.tune(hidden, queries, Options { cutoff, max_rounds: 0 })
+  best = held_out(ideal).after
   found = held_out(report)
   Console.print(
     "held out: {found.before} before, {found.after} after, {best} for the hidden formula"
   )
+
+  if report.cross_validation is some(validated) {
+    aim = ideal.training.after
+    Console.print("cross-validated: {validated.after} after, {aim} for the hidden formula")
+    if validated.estimate.verdict != :better or validated.after < aim - 0.01 { return 1 }
+  }
+
   if found.after >= best - 0.01 { 0 } else { 1 }
 }
