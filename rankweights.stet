@@ -58,7 +58,10 @@ pub fn tune(signals: [Signal], queries: [Query], options: Options = Options {}) 
   claim succeeds
     == (checks.are_good_signals(signals)
       and checks.are_good_queries(queries, signals.size)
-      and holdout.split(queries, options.holdout, options.seed) succeeds)
+      and holdout.split(queries, options.holdout, options.seed) returns divided
+      and (if options.folds is some(asked) {
+        folds.divide(queries, divided.training, asked, options.seed) succeeds
+      }))
 
   // The limits are kept.
   claim if succeeds { ascent.keeps_limits(signals, result.formula.weights) }
@@ -158,6 +161,56 @@ pub fn tune(signals: [Signal], queries: [Query], options: Options = Options {}) 
   // A query is skipped exactly if its candidates don't differ in grade.
   claim if succeeds {
     every query in queries { result.skipped.has(query.id) != query.is_informative() }
+  }
+
+  // It cross-validates just when it's asked to, and in the folds that were asked for.
+  claim if succeeds { (result.cross_validation is none) == (options.folds is none) }
+  claim if succeeds
+      and result.cross_validation is some(found)
+      and options.folds is some(:count(count)) {
+    found.folds.size == count
+  }
+
+  claim if succeeds
+      and result.cross_validation is some(found)
+      and options.folds is some(:listed(lists)) {
+    found.folds.size == lists.size
+      and every outcome in found.outcomes { lists[outcome.fold - 1].has(outcome.query) }
+  }
+
+  // The folds divide the training side, so no held-out or skipped query is in one.
+  claim if succeeds and holdout.split(queries, options.holdout, options.seed) returns divided {
+    if result.cross_validation is some(found) { found.divides(divided.training) }
+  }
+
+  // A fold's weights keep the limits, and come from the other folds' queries alone.
+  claim if succeeds and result.cross_validation is some(found) {
+    every fold in found.folds { ascent.keeps_limits(signals, fold.formula.weights) }
+  }
+
+  claim if succeeds and holdout.split(queries, options.holdout, options.seed) returns divided {
+    if result.cross_validation is some(found) {
+      every fold in found.folds {
+        alone = ascent.ascend(signals, fold.others(divided.training), options)
+        identical(fold.formula.weights, alone.weights) and fold.converged == alone.converged
+      }
+    }
+  }
+
+  // Each training query is measured with the starting weights, and with those of its own fold.
+  claim if succeeds and holdout.split(queries, options.holdout, options.seed) returns divided {
+    if result.cross_validation is some(found) {
+      every i, query in divided.training {
+        outcome = found.outcomes[i]
+        outcome.before.units == ndcg.points(result.start.weights, query, options.cutoff)
+          and outcome.after.units
+            == ndcg.points(found.folds[outcome.fold - 1].formula.weights, query, options.cutoff)
+      }
+    }
+  }
+
+  claim if succeeds and result.cross_validation is some(found) {
+    found.has_true_means() and found.lists_exactly_its_losses()
   }
 
   names = signals.map(signal => signal.name)

@@ -33,12 +33,65 @@ pub data CrossValidation {
   weights: List<WeightRange>,
 }
 
+// The folds hold the training queries and no others, and each is in just the fold that its outcome
+// names.
+pub spec fn CrossValidation.divides(self, training: [Query]) -> Bool {
+  @outcomes.size == training.size
+    and (every i, query in training {
+      @outcomes[i].query == query.id
+        and 1 <= @outcomes[i].fold <= @folds.size
+        and every at, fold in @folds { fold.queries.has(query.id) == (@outcomes[i].fold == at + 1) }
+    })
+    and every fold in @folds {
+      every id in fold.queries {
+        any query in training { query.id == id }
+      }
+    }
+}
+
+pub spec fn CrossValidation.lists_exactly_its_losses(self) -> Bool {
+  (every outcome in @outcomes {
+    if outcome.after < outcome.before { @suffered.has(outcome) }
+  }) and every loss in @suffered { loss.after < loss.before and @outcomes.has(loss) }
+}
+
+pub spec fn CrossValidation.has_true_means(self) -> Bool {
+  not @outcomes.is_empty()
+    and @before.units == @outcomes.sum(outcome => outcome.before.units) / @outcomes.size
+    and @after.units == @outcomes.sum(outcome => outcome.after.units) / @outcomes.size
+}
+
+// The training queries that aren't in this fold.
+pub spec fn Fold.others(self, training: [Query]) -> [Query] {
+  training.filter(query => not @queries.has(query.id))
+}
+
 pub fn cross_validate(
   signals: [Signal],
   training: [Query],
   division: Division,
   options: Options,
 ) -> CrossValidation {
+  claim result.folds.size == division.count
+  claim result.divides(training)
+  claim every outcome in result.outcomes { division.by_id.get(outcome.query) == outcome.fold }
+  claim every fold in result.folds { not fold.others(training).is_empty() }
+  claim every fold in result.folds { ascent.keeps_limits(signals, fold.formula.weights) }
+  claim every fold in result.folds {
+    identical(fold.formula.weights, ascent.ascend(signals, fold.others(training), options).weights)
+      and fold.converged == ascent.ascend(signals, fold.others(training), options).converged
+  }
+
+  claim every i, query in training {
+    outcome = result.outcomes[i]
+    outcome.before.units == ndcg.points(ascent.starts(signals), query, options.cutoff)
+      and outcome.after.units
+        == ndcg.points(result.folds[outcome.fold - 1].formula.weights, query, options.cutoff)
+  }
+
+  claim result.has_true_means()
+  claim result.lists_exactly_its_losses()
+
   tuned =
     List.filled_by(division.count, i => tune_fold(signals, training, division, i + 1, options))
 
@@ -80,6 +133,21 @@ fn tune_fold(
   fold: Int,
   options: Options,
 ) -> Fold {
+  claim every query in training {
+    result.queries.has(query.id) == (division.fold_of(query) == fold)
+  }
+
+  claim every id in result.queries {
+    any query in training { query.id == id }
+  }
+
+  claim not result.others(training).is_empty()
+  claim ascent.keeps_limits(signals, result.formula.weights)
+  claim identical(
+    result.formula.weights,
+    ascent.ascend(signals, result.others(training), options).weights,
+  ) and result.converged == ascent.ascend(signals, result.others(training), options).converged
+
   others = training.filter(query => division.fold_of(query) != fold)
   tuned = ascent.ascend(signals, others, options)
   Fold {

@@ -18,6 +18,15 @@ pub data Estimate { gain: Quality, low: Quality, high: Quality, verdict: Verdict
 pub fn of_changes(changes: [Int]) -> Estimate {
   require changes.size >= 2
 
+  // The gain is the mean, to the nearest billionth.
+  claim 2 * (result.gain.units * changes.size - changes.sum()).abs() <= changes.size
+
+  claim (result.verdict == :too_few_queries) == (changes.size < 10)
+  claim (result.verdict == :better) == (changes.size >= 10 and result.low > 0)
+  claim if changes.size >= 10 and result.low <= 0 {
+    (result.verdict == :worse) == (result.high < 0)
+  }
+
   total = changes.sum()
   gain = Quality.units(total).div(changes.size, :half_up)
   mean = F64(total) / F64(changes.size)

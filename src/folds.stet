@@ -16,9 +16,22 @@ pub fn Division.fold_of(self, query: Query) -> Int {
   @by_id.get(query.id) else panic("every training query has a fold")
 }
 
+// There's a fold for each list, and each training query is in the fold of a list that names it.
+pub spec fn Division.follows(self, lists: [List<Text>], training: [Query]) -> Bool {
+  @count == lists.size and every query in training {
+    @by_id.get(query.id) is some(fold) and 1 <= fold <= lists.size and lists[fold - 1].has(query.id)
+  }
+}
+
 // `training` is the training side of `queries`.
 pub fn divide(queries: [Query], training: [Query], folds: Folds, seed: u64) -> Division
     fails Problem {
+  claim if folds is :count(count) {
+    succeeds == (2 <= count <= training.size) and if succeeds { result.count == count }
+  }
+
+  claim if succeeds and folds is :listed(lists) { result.follows(lists, training) }
+
   match folds {
     :count(count) => deal(training, count, seed)
     :listed(lists) => follow_lists(queries, training, lists)
@@ -37,6 +50,8 @@ fn deal(training: [Query], count: Int, seed: u64) -> Division fails Problem {
 // Each kind of fault is looked for in all of the lists before the next kind is.
 fn follow_lists(queries: [Query], training: [Query], lists: [List<Text>]) -> Division
     fails Problem {
+  claim if succeeds { result.follows(lists, training) }
+
   if lists.size < 2 { fail :too_few_folds }
 
   known = Set.of(queries.map(query => query.id))
