@@ -1,7 +1,8 @@
 # rankweights
 Tunes the weights of a linear scoring formula from graded examples. You give it your signals, and
 queries whose candidates have signal values and human grades. It returns a formula that you can read,
-its results on queries that it never trained on, and the queries that got worse.
+its results on queries that it never trained on, and the queries that got worse. It can also
+cross-validate, to tell you whether tuning helped.
 
 It moves one weight at a time. For each, it finds the points where candidates would trade places,
 and takes a round number from the interval with the best ranking quality (NDCG). It stops when no
@@ -60,11 +61,12 @@ or `:frozen`. Signals needn't share a scale. Grades run from 0, for irrelevant, 
 | Option | Default | Meaning |
 |-|-|-|
 | `holdout` | `:percent(20)` | The queries to evaluate on: a share from 0 to 99, or `:named(ids)` |
-| `seed` | 0 | Another seed draws another share |
+| `seed` | 0 | Another seed draws another share, and deals a number of folds afresh |
 | `cutoff` | 10 | How many of the top places count |
 | `digits` | 3 | The most significant digits in a weight that moves, up to 15 |
 | `min_gain` | 0.0001 | A weight only moves if mean training quality rises by more than this |
 | `max_rounds` | 25 | The most passes over the weights. With 0, it only measures the starting ones |
+| `folds` | none | The folds to cross-validate in: `:count(n)`, or `:listed(lists)` of query ids |
 
 | In the report | What it holds |
 |-|-|
@@ -73,6 +75,7 @@ or `:frozen`. Signals needn't share a scale. Grades run from 0, for irrelevant, 
 | `suffered` | Each query that got worse, largest loss first, with its top candidates before and after, and the places that tie with the next |
 | `skipped` | The ids of queries whose candidates don't differ in grade, which count on neither side |
 | `steps`, `converged` | Each move, and whether tuning finished within `max_rounds` |
+| `cross_validation` | None, unless you gave `folds` (see below) |
 
 `tune` fails with a `Problem` if a name or a query's id is used twice, a candidate has the wrong
 number of values, a number is NaN or beyond ±1e100, a starting weight breaks its sign limit, a query
@@ -89,6 +92,82 @@ With a dozen signals, 10,000 queries of 100 candidates take about 10 seconds on 
 query's candidates that could reach the top, so on long lists a deep cutoff costs much more, and so
 do two signals that rise together. A signal whose values span more than 15 powers of ten, as a
 saturated probability's do, can make it take six times as long.
+
+## Cross-validating
+With few queries, one hold-out can't tell you whether tuning helped. Give `folds`, and each training
+query is also measured with weights that were tuned on the other folds, from your starting weights
+and with your limits and options. The rest of the report stays as it was. Here are the demo's ten
+searches:
+
+```stet
+options = Options { holdout: :percent(0), folds: :count(5) }
+report = rankweights.tune(signals, graded_searches(), options)
+Console.print("{report}")
+
+if report.cross_validation is some(found) and found.estimate.verdict == :better {
+  Console.print("Ship {report.formula}")
+}
+```
+```text
+score = 1 * text_match + 15 * stars - 0.007 * minutes
+
+signal      start   tuned
+text_match      1       1
+stars           1      15
+saves       0.005       0
+minutes         0  -0.007
+
+NDCG             queries  before   after  better  worse
+training              10  0.8686  0.9557       4      0
+cross-validated       10  0.8686  0.8611       4      5
+
+No query got worse.
+
+Cross-validated gain: -0.0074 (-0.1548 to 0.1399), unclear.
+
+over the folds  lowest  highest
+text_match           1        1
+stars                3       80
+saves                0    0.005  unsteady
+minutes          -0.03        0  unsteady
+
+cross-validated loss  fold  before   after
+brisket                  2  1.0000  0.6885
+sourdough                1  1.0000  0.6885
+omelette                 3  1.0000  0.8212
+weeknight chili          3  0.7967  0.6885
+cookies                  5  1.0000  0.9639
+```
+The final formula gains on the queries that it was tuned on, but nothing here shows that it would on
+new ones. The page lists the ten largest cross-validated losses, and counts any others.
+
+**The interval is only a rough guide,** since the folds share training data, so the queries' changes
+aren't independent.
+
+`:count(n)` deals the training queries by their ids and the seed, into folds whose sizes differ by one
+at most. To keep related queries together, list the folds yourself, as in
+`folds: :listed([["salad", "omelette"], ["brisket", "cookies"]])`. Held-out and skipped queries take no
+part, and are passed over if a list names them. Folds count from 1.
+
+| In `cross_validation` | What it holds |
+|-|-|
+| `folds` | Each fold's `queries`, its `formula`, and whether it `converged` |
+| `outcomes` | Each training query's `fold`, and its quality `before` and `after`, in the order given |
+| `before`, `after` | Their means, over queries and not over folds |
+| `suffered` | The outcome of each query that got worse under its fold's formula, largest loss first |
+| `estimate` | The `gain`, which is the mean change in quality, an interval from `low` to `high` of two standard errors to each side, and a `verdict` |
+| `weights` | Each signal's `lowest` and `highest` weight over the folds. It `is_unsteady` unless they're all positive, all negative or all zero |
+
+The verdict is `:too_few_queries` with fewer than ten training queries. Otherwise it's `:better` if
+`low` is above zero, `:worse` if `high` is below zero, and else `:unclear`.
+
+After its other refusals, `tune` fails with the first of these that applies: `:too_few_folds` for fewer
+than two, `:too_many_folds` for a count above that of the training queries,
+`:unknown_query_in_fold(id)`, `:query_listed_twice(id)`, `:query_in_no_fold(id)`, and
+`:empty_fold(fold)` for a list with no training query.
+
+Each fold costs one more tuning. Five folds make the benchmark above take about five times as long,
+and 550 MB. With 150 queries of 100 candidates they take under a second.
 
 ## What's proved
 These hold for every call of `tune` that ends without a panic. "Quality" here is the package's own
@@ -111,9 +190,18 @@ measure, and that it's NDCG, averaged over the orders of any ties, is only teste
 - If `converged` is true, the search finds no move that gains more than `min_gain` for any weight
   that isn't frozen, with your limits, cutoff and digits. That it misses none is only tested.
 - Bad names, ids, counts and numbers are refused, as listed above. Other input is accepted if its
-  queries can be divided. With `:named` or `:percent(0)`, they can be just when each named query
+  queries can be divided, and any folds can be made. With `:named` or `:percent(0)`, they can be just when each named query
   exists, one is left to train on, and the named ones, if any, aren't all skipped. For other
-  percentages that's only tested.
+  percentages that's only tested. A number of folds can be made just when it's from 2 to the number
+  of training queries. Which lists are accepted is only tested.
+- `cross_validation` is there just when you gave `folds`, and has as many as you asked for. Each
+  training query is in exactly one, and they hold no other query. With `:listed`, a query's fold is
+  that of a list which names it.
+- A fold's weights, and whether it converged, come from the same search as the final formula's, run
+  on just the training queries outside that fold. They keep your sign limits and frozen weights.
+- A cross-validated query's `before` and `after` are the quality of its own candidates, with your
+  starting weights and with its own fold's. The overall `before` and `after` are their means, rounded
+  down, and the cross-validated `suffered` has each query whose quality fell, and no other.
 
 ## What's only tested
 - That the quality which is measured and reported is the mean NDCG over every order of a query's
@@ -128,5 +216,12 @@ measure, and that it's NDCG, averaged over the orders of any ties, is only teste
 - The defaults, the size and stability of the held-out share, the order of `suffered`, the names in a
   formula, `weight` and `score`, and the printed page.
 - That no query is listed twice in `suffered` or `skipped`.
+- That rankings which are equally good by coincidence get exactly the same quality (NOTES.md).
+- That a fold's formula is what a separate call of `tune` gives on the other folds' queries, and that
+  giving `folds` changes nothing else in the report.
+- That dealt folds differ in size by one at most, and depend only on the training ids and the seed.
+- The reported gain, interval and verdict, each signal's range and whether it's unsteady, and the
+  order of the cross-validated losses.
 - That a long query is tuned in memory proportional to its candidates, however its signals are related.
-- That on large made-up data, held-out quality comes within 0.01 of the formula behind the grades.
+- That on large made-up data, held-out and cross-validated quality come within 0.01 of the formula
+  behind the grades.
