@@ -143,13 +143,25 @@ pub fn is_inside_interval(weights: [F64], signal: Int, examples: [Query], cutoff
   is_clear_of(crossings(weights, signal, examples), weights, signal, examples, cutoff)
 }
 
+// The part of `lead` which is rounded away, as 1e-30 is when it's taken from 0.5.
+fn lost_lead(weights: [F64], a: Candidate, b: Candidate) -> F64 {
+  var total = 0.0
+  for i, weight in weights {
+    (x, y) = (a.values[i], b.values[i])
+    total += weight * if x.abs() >= y.abs() { (x - (x - y)) - y } else { x - ((x - y) + y) }
+  }
+
+  total
+}
+
 // Whether rounding ties two candidates whose scores aren't truly equal, or that this signal sets
 // apart.
 fn is_blurred(weights: [F64], signal: Int, example: Query) -> Bool {
   example.candidates.any(a => example.candidates.any(b => {
     (a_bounds, b_bounds) = (score_bounds(weights, a), score_bounds(weights, b))
     is_tied = a_bounds.0 <= b_bounds.1 and b_bounds.0 <= a_bounds.1
-    is_tied and (lead(weights, a, b) != 0.0 or a.values[signal] != b.values[signal])
+    true_lead = lead(weights, a, b) + lost_lead(weights, a, b)
+    is_tied and (true_lead != 0.0 or a.values[signal] != b.values[signal])
   }))
 }
 

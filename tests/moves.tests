@@ -191,6 +191,20 @@ test "with tiny values beside large ones, no weight that's clear of rounding is 
   expect_best_moves(signals_of(declared), examples, settings.options(cutoff), skips_blur: true)
 }
 
+test "a weight may be missed where rounding ties scores that differ by only a tiny value" {
+  // In q3, 0.1 - 0.2 * 0.5 ties with -0.2 * 1e-30 at any weight of s1, and -4e15 would gain by it.
+  values = [0.0, 0.1 + 0.2 - 0.3, 1e-30, 0.5, 1.0]
+  examples = random_queries(589_874, 4, 3, (edit rng, _) => values[rng.below(values.size)])
+  declared = [
+    Signal { name: "s0", start: 0.1, limit: :frozen },
+    Signal { name: "s1", start: -0.2 },
+    Signal { name: "s2", start: -0.2, limit: :harmful },
+  ]
+
+  options = Options { seed: 589_874, cutoff: 2, digits: 1, min_gain: 0.05, max_rounds: 1 }
+  expect_best_moves(declared, examples, options, skips_blur: true)
+}
+
 test "with dates in milliseconds or saturated chances, no weight that's clear of rounding is better" (
   declared: [SmallSignal; 3],
   cutoff: SmallCutoff,
