@@ -115,32 +115,32 @@ fn readable_weights(points: [Crossing], digits: Int, is_allowed: fn(F64) -> Bool
   found
 }
 
-// A weight has to keep clear of the crossings at `points`, unless every query has the same quality
-// there as in the intervals to either side.
+// A weight has to keep clear of a query's crossings, at `points`, unless that query has the same
+// quality there as in its intervals to either side.
 fn is_clear_of(
   points: [Crossing],
   weights: [F64],
   signal: Int,
-  examples: [Query],
+  example: Query,
   cutoff: Int,
 ) -> Bool {
   weight = weights[signal]
   gaps = points.map(point => (weight - point.at).abs() - point.reach).filter(gap => gap > 0.0)
   if gaps.size == points.size { return true }
   step = min(gaps.min_by(gap => gap) else F64.infinity(), weight.abs()) / 2.0
-  examples.all(example => {
-    [below, at, above] = [-step, 0.0, step].map(offset => {
-      var trial = copy weights
-      trial[signal] = weight + offset
-      quality(trial, example, cutoff)
-    }) else panic("there are three offsets")
+  [below, at, above] = [-step, 0.0, step].map(offset => {
+    var trial = copy weights
+    trial[signal] = weight + offset
+    quality(trial, example, cutoff)
+  }) else panic("there are three offsets")
 
-    below == at and at == above
-  })
+  below == at and at == above
 }
 
 pub fn is_inside_interval(weights: [F64], signal: Int, examples: [Query], cutoff: Int) -> Bool {
-  is_clear_of(crossings(weights, signal, examples), weights, signal, examples, cutoff)
+  examples.all(example => {
+    is_clear_of(crossings(weights, signal, [example]), weights, signal, example, cutoff)
+  })
 }
 
 // The part of `lead` which is rounded away, as 1e-30 is when it's taken from 0.5.
@@ -187,10 +187,11 @@ pub fn best_quality(
   skips_blur: Bool,
 ) -> F64 {
   points = crossings(weights, signal, examples)
+  own_points = examples.map(example => (example, crossings(weights, signal, [example])))
   allowed = readable_weights(points, digits, weight => {
     var moved = copy weights
     moved[signal] = weight
-    is_clear_of(points, moved, signal, examples, cutoff)
+    own_points.all(((example, own)) => is_clear_of(own, moved, signal, example, cutoff))
   })
 
   var trial = copy weights, best = 0.0

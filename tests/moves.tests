@@ -309,6 +309,21 @@ test "a weight needn't go into the wide tie that a large shared value makes of a
   expect_best_moves(declared, examples, Options { seed: 10, cutoff: 3, digits: 6, min_gain: 0 })
 }
 
+test "a weight needn't go into one query's wide tie, just past another's narrow one" {
+  // Two queries have a crossing at 0.07, and 0.0700001 is past the tie of only one of them.
+  examples = random_queries(23, 4, 3, (edit rng, signal) => {
+    if signal == 0 { 1e9 } else { F64(rng.below(7) - 3) }
+  })
+
+  declared = [
+    Signal { name: "s0", start: -0.1, limit: :harmful },
+    Signal { name: "s1", limit: :harmful },
+    Signal { name: "s2", start: 0.1, limit: :helpful },
+  ]
+
+  expect_best_moves(declared, examples, Options { seed: 23, cutoff: 2, digits: 6, min_gain: 0 })
+}
+
 test "a weight keeps off a crossing whose tie is wider than its margin" {
   // Of the window's weights, only 1 would gain in `wide`, by a tie that ends near 1.00000002.
   wide = query("wide", [(0, [2e7 + 1.0, 0.0]), (1, [2e7, 1.0])])
