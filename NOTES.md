@@ -1,22 +1,30 @@
 # Notes
 
 ## Open questions about the spec
-None.
+- May dropping signals take training quality below that of the starting weights? The allowance alone
+  would let it, whenever tuning gained less than the allowance, as when you start from tuned weights.
+  SPEC.md and rule 1 forbid it, and the ticket doesn't lift them, so they win (see the other rules).
+  A formula can therefore keep a signal that the allowance would cover. To be rid of it, start it at 0.
 
 ## Rules that must always hold
-1. The tuned weights never rank my training queries worse than my starting weights did.
+1. The tuned weights never rank my training queries worse than my starting weights did, even after
+   signals are dropped.
 2. A signal that I declared helpful never gets a negative weight, nor a harmful one a positive weight.
 3. A weight that I froze comes back exactly as I gave it.
 4. No query has candidates in both training and evaluation, and the held-out queries have no say in
    the weights.
 5. Every query that got worse is in the report, and no other is.
-6. When a weight moves, it moves into the best interval that its limit and its digits allow.
+6. When a weight moves, it moves into the best interval that its limit and its digits allow. A drop
+   isn't a move.
 7. If I name any query to hold out, I get held-out results or a refusal.
 8. A query's quality is the mean of its NDCG over every order of its tied candidates.
 9. No query has a say in the weights that cross-validate it. A fold's formula is exactly what plain
-   tuning gives on the other folds' queries alone.
+   tuning gives on the other folds' queries alone, with the same allowance for drops.
 10. Asking for cross-validation changes nothing else in the report.
 11. Sign limits and frozen weights are kept in every fold, and held-out queries have no say in any.
+12. Dropping never costs more training quality than I allowed, over all of the drops together.
+13. Only the queries that a formula was tuned on have a say in what's dropped from it.
+14. Without an allowance, nothing is dropped.
 
 ## Other rules
 - Ranking quality is NDCG over the top 10, or another cutoff, with the grade itself as the gain. A
@@ -68,3 +76,12 @@ None.
 - The gain and each end of its interval are rounded to the nearest billionth, and the verdict goes by
   those numbers. The means before and after are rounded down, as a side's are, so the gain can be a
   billionth from their difference.
+- If the drops that the allowance covers would end below the starting weights' training quality, the
+  last ones are undone, as few as it takes to keep rule 1. A drop that dips below it stands if later
+  ones make that up, as when two signals cancel. A fold goes by its own training queries here too.
+- The allowance counts from the quality that tuning reached, so a drop that raises quality leaves
+  more for later ones. `min_gain` has no say in a drop.
+- Drops are compared, with each other and with the allowance, by the sum of the queries' qualities,
+  each in whole billionths. So an allowance of 0 gives up nothing, even if the mean wouldn't show it,
+  and two drops that cost the same only by coincidence, over different queries, may not be equals.
+- Every signal can be dropped if none is frozen, which leaves the formula "0".
