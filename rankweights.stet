@@ -19,6 +19,8 @@ import ./src/report
 import ./src/results { Comparison }
 import ./src/signals
 
+pub type Allowance = options.Allowance
+
 // What goes in.
 pub type Signal = signals.Signal
 pub type Limit = signals.Limit

@@ -4,6 +4,7 @@ import ./ndcg { Cutoff, Quality }
 import ./readable { Digits }
 
 pub type Gain = Quality where 0 <= it <= 1
+pub type Allowance = Quality where 0 <= it <= 1
 
 pub data Options {
   // Which queries are kept out of training, to evaluate on.
@@ -20,4 +21,6 @@ pub data Options {
   max_rounds: Size = 25,
   // The folds to cross-validate the training queries in, if any.
   folds: Folds? = none,
+  // How much mean training quality to give up, in all, to drop signals once tuning has ended.
+  drop_allowance: Allowance? = none,
 }
