@@ -17,9 +17,8 @@ import ./src/queries
 import ./src/readable
 import ./src/report
 import ./src/results { Comparison }
+import ./src/shortening
 import ./src/signals
-
-pub type Allowance = options.Allowance
 
 // What goes in.
 pub type Signal = signals.Signal
@@ -33,6 +32,7 @@ pub type Folds = folds.Folds
 pub type Cutoff = ndcg.Cutoff
 pub type Digits = readable.Digits
 pub type Gain = options.Gain
+pub type Allowance = options.Allowance
 
 // What comes out.
 pub type Report = report.Report
@@ -43,6 +43,7 @@ pub type Outcome = results.Outcome
 pub type Setback = results.Setback
 pub type Side = results.Side
 pub type Step = ascent.Step
+pub type Drop = shortening.Drop
 pub type CrossValidation = cross_validation.CrossValidation
 pub type Fold = cross_validation.Fold
 pub type FoldOutcome = cross_validation.FoldOutcome
@@ -53,7 +54,8 @@ pub type Problem = checks.Problem
 pub type Place = checks.Place
 
 // Holds some queries out, tunes the weights on the rest, and reports how every query fared. If
-// the options give folds, it cross-validates too. The same arguments always give the same report.
+// the options give an allowance, it drops the signals that hardly matter, and if they give folds,
+// it cross-validates too. The same arguments always give the same report.
 pub fn tune(signals: [Signal], queries: [Query], options: Options = Options {}) -> Report
     fails Problem {
   // Bad input is refused, and good input is accepted if it can be divided.
@@ -83,14 +85,29 @@ pub fn tune(signals: [Signal], queries: [Query], options: Options = Options {}) 
   }
 
   claim if succeeds and holdout.split(queries, options.holdout, options.seed) returns divided {
-    identical(result.formula.weights, ascent.ascend(signals, divided.training, options).weights)
-      and identical(result.steps, ascent.ascend(signals, divided.training, options).steps)
+    reached = ascent.ascend(signals, divided.training, options)
+    left = shortening.shorten(signals, reached.weights, divided.training, options)
+    identical(result.formula.weights, left.weights)
+      and identical(result.drops, left.drops)
+      and identical(result.steps, reached.steps)
   }
 
-  // It has only converged if the search finds nothing more for any weight.
+  // It has only converged if the search finds nothing more for any weight, before the drops.
   claim if succeeds and holdout.split(queries, options.holdout, options.seed) returns divided {
     if result.converged {
-      ascent.are_settled(signals.size, signals, result.formula.weights, divided.training, options)
+      reached = ascent.ascend(signals, divided.training, options)
+      ascent.are_settled(signals.size, signals, reached.weights, divided.training, options)
+    }
+  }
+
+  // Without an allowance, the formula is the one that tuning reached.
+  claim if succeeds and holdout.split(queries, options.holdout, options.seed) returns divided {
+    if options.drop_allowance is none {
+      result.drops.is_empty()
+        and identical(
+          result.formula.weights,
+          ascent.ascend(signals, divided.training, options).weights,
+        )
     }
   }
 
@@ -227,10 +244,11 @@ pub fn tune(signals: [Signal], queries: [Query], options: Options = Options {}) 
   }
 
   tuned = ascent.ascend(signals, sides.training, options)
+  shortened = shortening.shorten(signals, tuned.weights, sides.training, options)
 
   comparison = Comparison {
     start: ascent.starts(signals),
-    tuned: tuned.weights,
+    tuned: shortened.weights,
     cutoff: options.cutoff,
   }
 
@@ -245,13 +263,14 @@ pub fn tune(signals: [Signal], queries: [Query], options: Options = Options {}) 
 
   Report {
     start: Formula { names, weights: comparison.start },
-    formula: Formula { names, weights: tuned.weights },
+    formula: Formula { names, weights: shortened.weights },
     training,
     held_out,
     suffered,
     skipped: queries.filter_map(query => if query.is_informative() { none } else { query.id }),
     steps: tuned.steps,
     converged: tuned.converged,
+    drops: shortened.drops,
     cross_validation: validated,
   }
 }

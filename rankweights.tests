@@ -54,6 +54,7 @@ test "the defaults are those in the README" {
     min_gain: 0.0001,
     max_rounds: 25,
     folds: none,
+    drop_allowance: none,
   }
 
   expect Signal { name: "a" } == Signal { name: "a", start: 0.0, limit: :free }

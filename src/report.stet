@@ -5,6 +5,7 @@ import ./formula { Formula }
 import ./ndcg { Quality }
 import ./queries { Candidate }
 import ./results { Outcome, Results, Setback, Side, is_a_loss_in, lists_all_losses }
+import ./shortening { Drop }
 
 pub data Report {
   start: Formula,
@@ -19,6 +20,8 @@ pub data Report {
   steps: List<Step>,
   // This is false if tuning stopped because it ran out of rounds.
   converged: Bool,
+  // The signals that were dropped after the steps, in order. `formula` is what they left.
+  drops: List<Drop> = [],
   // This is none unless the options give folds.
   cross_validation: CrossValidation? = none,
 }

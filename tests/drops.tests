@@ -1,0 +1,105 @@
+// Worked cases of dropping signals. The title is frozen at 1, and a, b and c start at 0.
+import rankweights { Allowance, Options, Quality, Query, Report, Signal, tune }
+import /src/helpers { query }
+
+// Any signal that's given takes the place of the one with its name.
+fn declared(changed: [Signal] = []) -> List<Signal> {
+  [Signal { name: "title", start: 1.0, limit: :frozen }] + ["a", "b", "c"].map(name => {
+    changed.first_where(signal => signal.name == name) else Signal { name }
+  })
+}
+
+fn ids(words: Str) -> List<Text> { words.words().map(word => Text(word)) }
+
+// Each query wants a positive weight for the signal that its id starts with.
+fn examples(words: Str) -> List<Query> {
+  ids(words).map(id => {
+    relevant = [1.0] + ["a", "b", "c"].map(name => F64(Int(id.starts_with(name))))
+    query(id, [(0, [1.0, 0.0, 0.0, 0.0]), (1, relevant)])
+  })
+}
+
+fn allowing(drop_allowance: Allowance?) -> Options {
+  Options { holdout: :percent(0), drop_allowance }
+}
+
+fn tuned_on(words: Str, drop_allowance: Allowance?, changed: [Signal] = []) -> Report {
+  tune(declared(changed), examples(words), allowing(drop_allowance))
+}
+
+fn short(quality: Quality) -> Text { F64(quality).to_fixed(4) }
+
+fn change(before: Quality, after: Quality) -> Text { "{short(before)} to {short(after)}" }
+
+fn training_change(report: Report) -> Text { change(report.training.before, report.training.after) }
+
+fn drops(report: Report) -> List<Text> {
+  report.drops.map(drop => "{drop.signal} from {drop.weight}, leaving {short(drop.quality)}")
+}
+
+const nine_and_one = "a1 a2 a3 a4 a5 a6 a7 a8 a9 b1"
+
+test "a signal that hardly matters is dropped, and the steps still tell of the tuning" {
+  report = tuned_on(nine_and_one, 0.02)
+  expect drops(report) == ["b from 1, leaving 0.9815"]
+  expect "{report.formula}" == "1 * title + 1 * a" and training_change(report) == "0.8155 to 0.9815"
+  expect report.steps.map(step => (step.signal, step.to)) == [("a", 1.0), ("b", 1.0)]
+  expect report.steps == tuned_on(nine_and_one, none).steps and report.converged
+}
+
+test "an allowance that covers no drop changes nothing" {
+  (report, plain) = (tuned_on(nine_and_one, 0.018), tuned_on(nine_and_one, none))
+  expect report.drops.is_empty() and report == plain and "{report}" == "{plain}"
+}
+
+const eight_and_two = "a1 a2 a3 a4 a5 a6 a7 a8 b1 c1"
+
+test "of equals, the signal that was declared last goes first" {
+  expect drops(tuned_on(eight_and_two, 0.02)) == ["c from 1, leaving 0.9815"]
+  expect drops(tuned_on(eight_and_two, 0.04))
+    == ["c from 1, leaving 0.9815", "b from 1, leaving 0.9631"]
+}
+
+test "the cheapest goes first, and the allowance is for all of the drops together" {
+  words = "a1 a2 a3 a4 a5 a6 a7 b1 c1 c2"
+  expect drops(tuned_on(words, 0.04)) == ["b from 1, leaving 0.9815"]
+  expect drops(tuned_on(words, 0.06)) == ["b from 1, leaving 0.9815", "c from 1, leaving 0.9446"]
+}
+
+test "an allowance of 0 drops a signal that makes no difference, unless it's frozen" {
+  helpful = tuned_on(nine_and_one, 0, [Signal { name: "c", start: 5.0, limit: :helpful }])
+  expect drops(helpful) == ["c from 5, leaving 1.0000"] and helpful.training.after == 1
+
+  frozen = tuned_on(nine_and_one, 0, [Signal { name: "c", start: 5.0, limit: :frozen }])
+  expect frozen.drops.is_empty() and frozen.formula.weights == [1.0, 1.0, 1.0, 5.0]
+}
+
+test "held-out queries have no say in a drop, and are reported if they suffer from it" {
+  options = Options { holdout: :named(ids("b2 b3 b4")), drop_allowance: 0.02 }
+  report =
+    tune(declared([Signal { name: "b", start: 1.0 }]), examples("{nine_and_one} b2 b3 b4"), options)
+  expect drops(report) == ["b from 1, leaving 0.9815"]
+  expect training_change(report) == "0.8339 to 0.9815"
+  expect report.held_out is some(side) and change(side.before, side.after) == "1.0000 to 0.8155"
+  expect report.suffered.map(setback => setback.query) == ids("b1 b2 b3 b4")
+  expect report.suffered.all(setback => change(setback.before, setback.after) == "1.0000 to 0.8155")
+}
+
+test "signals are dropped though tuning didn't converge, and a drop may raise quality" {
+  options = Options { ..allowing(0), max_rounds: 0 }
+  report = tune(declared([Signal { name: "b", start: -1.0 }]), examples("a1 b1"), options)
+  expect report.steps.is_empty() and not report.converged
+  expect drops(report) == ["b from -1, leaving 0.8155"]
+  expect training_change(report) == "0.7232 to 0.8155"
+}
+
+test "training quality never ends below the start, whatever the allowance" {
+  (a, b) = (Signal { name: "a", start: 1.0 }, Signal { name: "b", start: 1.0 })
+  allowance: Allowance = each(0.04, 1)
+  expect tuned_on(nine_and_one, allowance, [a, b]) == tuned_on(nine_and_one, none, [a, b])
+
+  // Tuning gains just what one drop costs.
+  report = tuned_on(eight_and_two, allowance, [a, b])
+  expect drops(report) == ["c from 1, leaving 0.9815"]
+  expect report.training.after == report.training.before
+}
