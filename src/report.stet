@@ -43,7 +43,12 @@ pub spec fn Report.lists_exactly_its_losses(self) -> Bool {
 // A page for a person to read. It lists every query that got worse with the final formula.
 pub Report is Shown {
   fn text(self) -> Text {
-    var sections: List<Text> = ["score = {@formula}", @weights_table(), @quality_table()]
+    var sections: List<Text> = ["score = {@formula}", @weights_table()]
+    if not @drops.is_empty() {
+      sections.push("Dropped: {@drops.map(drop => drop.signal).join(", ")}.")
+    }
+
+    sections.push(@quality_table())
     if not @converged {
       sections.push("Tuning ran out of rounds, so more of them might help.")
     }

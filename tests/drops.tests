@@ -103,3 +103,23 @@ test "training quality never ends below the start, whatever the allowance" {
   expect drops(report) == ["c from 1, leaving 0.9815"]
   expect report.training.after == report.training.before
 }
+
+test "the page lists the drops under its table of weights, in order" {
+  expect "{tuned_on(nine_and_one, 0.02)}".contains("\nDropped: b.\n")
+  expect "{tuned_on(eight_and_two, 0.04)}" == """
+    score = 1 * title + 1 * a
+
+    signal  start  tuned
+    title       1      1
+    a           0      1
+    b           0      0
+    c           0      0
+
+    Dropped: c, b.
+
+    NDCG      queries  before   after  better  worse
+    training       10  0.8155  0.9631       8      0
+
+    No query got worse.
+    """
+}
