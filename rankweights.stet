@@ -211,7 +211,10 @@ pub fn tune(signals: [Signal], queries: [Query], options: Options = Options {}) 
     if result.cross_validation is some(found) {
       every fold in found.folds {
         alone = ascent.ascend(signals, fold.others(divided.training), options)
-        identical(fold.formula.weights, alone.weights) and fold.converged == alone.converged
+        left = shortening.shorten(signals, alone.weights, fold.others(divided.training), options)
+        identical(fold.formula.weights, left.weights)
+          and fold.converged == alone.converged
+          and (if options.drop_allowance is none { identical(fold.formula.weights, alone.weights) })
       }
     }
   }

@@ -6,10 +6,11 @@ import ./formula { Formula }
 import ./ndcg { Quality }
 import ./options { Options }
 import ./queries { Query }
+import ./shortening
 import ./signals { Signal }
 
 // The ids of a fold's queries, in the order that the queries were given, and what tuning on the
-// other folds gave.
+// other folds gave, after any drops.
 pub data Fold { queries: List<Text>, formula: Formula, converged: Bool }
 
 // One query's quality with the starting weights and with its fold's formula. Folds count from 1.
@@ -78,8 +79,9 @@ pub fn cross_validate(
   claim every fold in result.folds { not fold.others(training).is_empty() }
   claim every fold in result.folds { ascent.keeps_limits(signals, fold.formula.weights) }
   claim every fold in result.folds {
-    identical(fold.formula.weights, ascent.ascend(signals, fold.others(training), options).weights)
-      and fold.converged == ascent.ascend(signals, fold.others(training), options).converged
+    alone = ascent.ascend(signals, fold.others(training), options)
+    left = shortening.shorten(signals, alone.weights, fold.others(training), options)
+    identical(fold.formula.weights, left.weights) and fold.converged == alone.converged
   }
 
   claim every i, query in training {
@@ -145,16 +147,22 @@ fn tune_fold(
   claim ascent.keeps_limits(signals, result.formula.weights)
   claim identical(
     result.formula.weights,
-    ascent.ascend(signals, result.others(training), options).weights,
+    shortening.shorten(
+      signals,
+      ascent.ascend(signals, result.others(training), options).weights,
+      result.others(training),
+      options,
+    ).weights,
   ) and result.converged == ascent.ascend(signals, result.others(training), options).converged
 
   others = training.filter(query => division.fold_of(query) != fold)
   tuned = ascent.ascend(signals, others, options)
+  shortened = shortening.shorten(signals, tuned.weights, others, options)
   Fold {
     queries: training.filter_map(query => {
       if division.fold_of(query) == fold { query.id } else { none }
     }),
-    formula: Formula { names: signals.map(signal => signal.name), weights: tuned.weights },
+    formula: Formula { names: signals.map(signal => signal.name), weights: shortened.weights },
     converged: tuned.converged,
   }
 }

@@ -1,4 +1,5 @@
 // Examples for the tests of every module.
+import ./options { Allowance }
 import ./queries { Candidate, Query }
 import ./signals { Limit, Signal }
 
@@ -43,4 +44,11 @@ pub fn signals_of(small: [SmallSignal; 3]) -> List<Signal> {
     // Tenths aren't exact, so sums of them bring rounding in.
     Signal { name: "s{i}", start: F64(start) / 10.0, limit: small[i].limit }
   })
+}
+
+pub table SmallAllowance | amount: Allowance {
+  nothing                | 0
+  little                 | 0.02
+  much                   | 0.1
+  all                    | 1
 }

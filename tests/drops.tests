@@ -123,3 +123,15 @@ test "the page lists the drops under its table of weights, in order" {
     No query got worse.
     """
 }
+
+test "each fold is shortened by the queries that it was tuned on" {
+  lists = [ids("a1 a2 a3 a4 b1"), ids("a5 a6 a7 a8 a9 a10 a11 a12 a13 b2")]
+  queries = examples("a1 a2 a3 a4 a5 a6 a7 a8 a9 a10 a11 a12 a13 b1 b2")
+  report = tune(declared(), queries, Options { ..allowing(0.02), folds: :listed(lists) })
+  expect report.drops.is_empty() and "{report.formula}" == "1 * title + 1 * a + 1 * b"
+
+  found = report.cross_validation else panic("folds were given")
+  expect found.folds.map(fold => fold.formula.weights[2]) == [0.0, 1.0]
+  expect found.weights.filter(range => range.is_unsteady).map(range => range.signal) == ["b"]
+  expect change(found.before, found.after) == "0.8155 to 0.9877"
+}

@@ -1,6 +1,8 @@
 // Checks cross-validation of generated queries against plain calls of `tune` and a slow model.
 import rankweights { CrossValidation, Fold, Folds, Options, Problem, Query, Signal, tune }
-import /src/helpers { SmallCutoff, SmallRows, SmallSignal, queries_of, query, signals_of }
+import /src/helpers {
+  SmallAllowance, SmallCutoff, SmallRows, SmallSignal, queries_of, query, signals_of,
+}
 import /src/model
 
 fn ids(queries: [Query]) -> List<Text> { queries.map(each => each.id) }
@@ -60,7 +62,14 @@ type Table = List<SmallRows> where it.size <= 14
 type FewFolds = Int where 2 <= it <= 4
 type FewDigits = Int where 1 <= it <= 3
 type FewRounds = Int where 0 <= it <= 3
-data Settings { cutoff: SmallCutoff, digits: FewDigits, max_rounds: FewRounds, is_strict: Bool }
+
+data Settings {
+  cutoff: SmallCutoff,
+  digits: FewDigits,
+  max_rounds: FewRounds,
+  is_strict: Bool,
+  allowance: SmallAllowance?,
+}
 
 test "cross-validation is true to plain tuning, and changes nothing else" (
   small: Table,
@@ -77,6 +86,7 @@ test "cross-validation is true to plain tuning, and changes nothing else" (
     digits: settings.digits,
     min_gain: if settings.is_strict { 0.05 } else { 0 },
     max_rounds: settings.max_rounds,
+    drop_allowance: settings.allowance.map(allowance => allowance.amount),
   }
 
   plain = tune(declared, examples, options)
