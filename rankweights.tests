@@ -1,4 +1,6 @@
-import ./src/helpers { SmallCutoff, SmallSignal, SmallTable, queries_of, query, signals_of }
+import ./src/helpers {
+  SmallAllowance, SmallCutoff, SmallSignal, SmallTable, queries_of, query, signals_of,
+}
 import ./src/model
 
 const title_and_fresh: List<Signal> = [
@@ -240,9 +242,11 @@ test "the report is true, and the limits are kept" (
   declared: [SmallSignal; 3],
   cutoff: SmallCutoff,
   seed: u64,
+  allowance: SmallAllowance?,
 ) {
   examples = queries_of(small)
-  settings = Options { holdout: :percent(40), seed, cutoff }
+  drop_allowance = allowance.map(each => each.amount)
+  settings = Options { holdout: :percent(40), seed, cutoff, drop_allowance }
   if examples.count(example => example.is_informative()) < 2 {
     expect tune(signals_of(declared), examples, settings) fails :too_few_queries
     return
@@ -264,13 +268,14 @@ test "any floats at all are either refused or tuned on" (
   limits: [Limit; 2],
   cutoff: Cutoff,
   digits: Digits,
+  drop_allowance: Allowance?,
 ) {
   declared = List.filled_by(2, i => Signal { name: "s{i}", start: starts[i], limit: limits[i] })
   examples = List.filled_by(rows.size, i => {
     query("q{i}", rows[i].map(row => (row.grade, row.values.map(value => value))))
   })
 
-  settings = Options { holdout: :percent(0), cutoff, digits, min_gain: 0 }
+  settings = Options { holdout: :percent(0), cutoff, digits, min_gain: 0, drop_allowance }
   found = tune(declared, examples, settings) catch e {
     expect match e {
       :start_out_of_range(_) => not starts.all(start => start.abs() <= 1e100)
@@ -291,14 +296,20 @@ test "any floats at all are either refused or tuned on" (
   expect_true_report(declared, examples, settings, found)
 }
 
-test "held-out queries have no say in the weights" (small: SmallTable, declared: [SmallSignal; 3]) {
+test "held-out queries have no say in the weights" (
+  small: SmallTable,
+  declared: [SmallSignal; 3],
+  allowance: SmallAllowance?,
+) {
+  drop_allowance = allowance.map(each => each.amount)
   examples = queries_of(small).filter(example => example.is_informative())
   if examples.size < 2 { return }
-  found = tune(signals_of(declared), examples, Options { holdout: :percent(50) })
+  found = tune(signals_of(declared), examples, Options { holdout: :percent(50), drop_allowance })
   trained =
     examples.filter(example => found.training.outcomes.any(each => each.query == example.id))
-  alone = tune(signals_of(declared), trained, Options { holdout: :percent(0) })
+  alone = tune(signals_of(declared), trained, Options { holdout: :percent(0), drop_allowance })
   expect alone.formula == found.formula and alone.training == found.training
+  expect alone.drops == found.drops
 }
 
 test "the order of the queries and their candidates doesn't matter" (

@@ -50,5 +50,5 @@ pub table SmallAllowance | amount: Allowance {
   nothing                | 0
   little                 | 0.02
   much                   | 0.1
-  all                    | 1
+  everything             | 1
 }
