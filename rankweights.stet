@@ -111,6 +111,25 @@ pub fn tune(signals: [Signal], queries: [Query], options: Options = Options {}) 
     }
   }
 
+  // Dropping costs no more than the allowance, and only changes the weights that it lists.
+  claim if succeeds and holdout.split(queries, options.holdout, options.seed) returns divided {
+    if options.drop_allowance is some(allowed) {
+      reached = ascent.ascend(signals, divided.training, options)
+      ndcg.total_points(reached.weights, divided.training, options.cutoff)
+          - ndcg.total_points(result.formula.weights, divided.training, options.cutoff)
+        <= allowed.units * divided.training.size
+    }
+  }
+
+  claim if succeeds and holdout.split(queries, options.holdout, options.seed) returns divided {
+    reached = ascent.ascend(signals, divided.training, options)
+    shortening.lists_exactly_its_drops(
+      signals, reached.weights, result.formula.weights, result.drops,
+    )
+  }
+
+  claim if succeeds and result.drops.last() is some(last) { last.quality == result.training.after }
+
   // The queries that are named are held out, and no others.
   claim if succeeds and options.holdout is :named(ids) {
     (every trained in result.training.outcomes { not ids.has(trained.query) })
@@ -263,6 +282,8 @@ pub fn tune(signals: [Signal], queries: [Query], options: Options = Options {}) 
   }
 
   suffered.sort_by_int(setback => (setback.after - setback.before).units)
+  prove results.lists_all_losses(suffered, :training, training.outcomes)
+  prove if held_out is some(held) { results.lists_all_losses(suffered, :held_out, held.outcomes) }
 
   Report {
     start: Formula { names, weights: comparison.start },

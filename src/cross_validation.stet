@@ -84,6 +84,15 @@ pub fn cross_validate(
     identical(fold.formula.weights, left.weights) and fold.converged == alone.converged
   }
 
+  claim if options.drop_allowance is none {
+    every fold in result.folds {
+      identical(
+        fold.formula.weights,
+        ascent.ascend(signals, fold.others(training), options).weights,
+      )
+    }
+  }
+
   claim every i, query in training {
     outcome = result.outcomes[i]
     outcome.before.units == ndcg.points(ascent.starts(signals), query, options.cutoff)
@@ -154,6 +163,13 @@ fn tune_fold(
       options,
     ).weights,
   ) and result.converged == ascent.ascend(signals, result.others(training), options).converged
+
+  claim if options.drop_allowance is none {
+    identical(
+      result.formula.weights,
+      ascent.ascend(signals, result.others(training), options).weights,
+    )
+  }
 
   others = training.filter(query => division.fold_of(query) != fold)
   tuned = ascent.ascend(signals, others, options)
