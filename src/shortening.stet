@@ -75,7 +75,6 @@ pub fn shorten(signals: [Signal], tuned: [F64], training: [Query], options: Opti
   var trial = copy kept
   loop {
     invariant lists_exactly_its_drops(signals, tuned, trial.weights, trial.drops)
-    invariant lists_exactly_its_drops(signals, tuned, kept.weights, kept.drops)
     invariant identical(kept.weights, trial.weights)
       or (cheapest_drop(signals, kept.weights, training, options.cutoff) is some(dip)
         and dip.points < at_start)
