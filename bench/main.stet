@@ -1,8 +1,9 @@
 // Tunes a dozen signals on made-up queries, and checks that the result is nearly as good as the
 // hidden formula that the grades came from. Its arguments are the count of queries, the count of
-// candidates in each, the cutoff, and optionally a number of folds to cross-validate in.
+// candidates in each, the cutoff, and optionally a number of folds to cross-validate in. With
+// --drop, it also allows a little quality for drops, and checks that the useless signals go.
 import random
-import rankweights { Candidate, Cutoff, Folds, Options, Query, Results, Signal }
+import rankweights { Allowance, Candidate, Cutoff, Folds, Options, Query, Results, Signal }
 
 // A signal's values are about `scale` in size, and the hidden formula's weight is worth / scale.
 data Source { scale: F64, worth: F64, is_flag: Bool = false }
@@ -41,12 +42,13 @@ fn held_out(report: rankweights.Report) -> Results {
 }
 
 fn main() -> u8 {
-  numbers = Env.args().map(arg => Cutoff.of(arg.to_int() else 0))
+  drop_allowance: Allowance? = if Env.args().any(arg => arg == "--drop") { 0.002 } else { none }
+  numbers = Env.args().filter(arg => arg != "--drop").map(arg => Cutoff.of(arg.to_int() else 0))
   (query_count, candidate_count, cutoff, folds): (Int, Int, Cutoff, Folds?) = match numbers {
     [some(a), some(b), some(c)] => (a, b, c, none)
     [some(a), some(b), some(c), some(count)] => (a, b, c, :count(count))
     else => {
-      Log.line("usage: bench QUERIES CANDIDATES CUTOFF [FOLDS]")
+      Log.line("usage: bench QUERIES CANDIDATES CUTOFF [FOLDS] [--drop]")
       return 2
     }
   }
@@ -60,7 +62,7 @@ fn main() -> u8 {
 
   guessed = List.filled_by(sources.size, i => Signal { name: "s{i}", start: 1.0 })
   began = Clock.monotonic()
-  report = rankweights.tune(guessed, queries, Options { cutoff, folds })
+  report = rankweights.tune(guessed, queries, Options { cutoff, folds, drop_allowance })
   Console.print("{report.steps.size} moves in {Clock.monotonic() - began}: {report.formula}")
 
   hidden = List.filled_by(sources.size, i => Signal {
@@ -79,6 +81,13 @@ fn main() -> u8 {
     aim = ideal.training.after
     Console.print("cross-validated: {validated.after} after, {aim} for the hidden formula")
     if validated.estimate.verdict != :better or validated.after < aim - 0.01 { return 1 }
+  }
+
+  if drop_allowance is not none {
+    Console.print("dropped: {report.drops.map(drop => drop.signal).join(", ")}")
+    for i, source in sources {
+      if source.worth == 0.0 and report.formula.weights[i] != 0.0 { return 1 }
+    }
   }
 
   if found.after >= best - 0.01 { 0 } else { 1 }
