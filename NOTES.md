@@ -82,6 +82,7 @@
 - The allowance counts from the quality that tuning reached, so a drop that raises quality leaves
   more for later ones. `min_gain` has no say in a drop.
 - Drops are compared, with each other and with the allowance, by the sum of the queries' qualities,
-  each in whole billionths. So an allowance of 0 gives up nothing, even if the mean wouldn't show it,
-  and two drops that cost the same only by coincidence, over different queries, may not be equals.
+  each in whole billionths, as moves are. Where changes to different queries only add up to the same
+  by coincidence, rounding can set the sums apart. The higher sum then goes first, whichever signal
+  was declared last, and a drop that's over the allowance by just that rounding isn't made.
 - Every signal can be dropped if none is frozen, which leaves the formula "0".

@@ -2,7 +2,7 @@
 Tunes the weights of a linear scoring formula from graded examples. You give it your signals, and
 queries whose candidates have signal values and human grades. It returns a formula that you can read,
 its results on queries that it never trained on, and the queries that got worse. It can also
-cross-validate, to tell you whether tuning helped.
+drop the signals that hardly matter, and cross-validate, to tell you whether tuning helped.
 
 It moves one weight at a time. For each, it finds the points where candidates would trade places,
 and takes a round number from the interval with the best ranking quality (NDCG). It stops when no
@@ -67,14 +67,16 @@ or `:frozen`. Signals needn't share a scale. Grades run from 0, for irrelevant, 
 | `min_gain` | 0.0001 | A weight only moves if mean training quality rises by more than this |
 | `max_rounds` | 25 | The most passes over the weights. With 0, it only measures the starting ones |
 | `folds` | none | The folds to cross-validate in: `:count(n)`, or `:listed(lists)` of query ids |
+| `drop_allowance` | none | How much mean training quality, from 0 to 1, you'll give up to drop signals |
 
 | In the report | What it holds |
 |-|-|
-| `formula`, `start` | The tuned and starting `weights`, with `weight(name)` and `score(values)` |
+| `formula`, `start` | The final and starting `weights`, with `weight(name)` and `score(values)` |
 | `training`, `held_out` | Mean quality `before` and `after`, from 0 to 1, and the same for each query. `held_out` is none if nothing was held out |
 | `suffered` | Each query that got worse, largest loss first, with its top candidates before and after, and the places that tie with the next |
 | `skipped` | The ids of queries whose candidates don't differ in grade, which count on neither side |
 | `steps`, `converged` | Each move, and whether tuning finished within `max_rounds` |
+| `drops` | Each dropped `signal` in order, with the `weight` that it had and the mean training `quality` after it |
 | `cross_validation` | None, unless you gave `folds` (see below) |
 
 `tune` fails with a `Problem` if a name or a query's id is used twice, a candidate has the wrong
@@ -92,6 +94,48 @@ With a dozen signals, 10,000 queries of 100 candidates take about 10 seconds on 
 query's candidates that could reach the top, so on long lists a deep cutoff costs much more, and so
 do two signals that rise together. A signal whose values span more than 15 powers of ten, as a
 saturated probability's do, can make it take six times as long.
+
+## Dropping signals
+Give `drop_allowance` to trade a little quality for a shorter formula. When tuning ends, converged or
+not, signals are dropped one at a time. A drop sets one weight to zero and changes no other. Here are
+the demo's ten searches, where tuning alone reaches 0.9557 with three signals:
+
+```stet
+options = Options { holdout: :percent(0), drop_allowance: 0.04 }
+Console.print("{rankweights.tune(signals, graded_searches(), options)}")
+```
+```text
+score = 1 * text_match + 15 * stars
+
+signal      start  tuned
+text_match      1      1
+stars           1     15
+saves       0.005      0
+minutes         0      0
+
+Dropped: minutes.
+
+NDCG      queries  before   after  better  worse
+training       10  0.8686  0.9216       3      1
+
+got worse  side      before   after  top grades before  top grades after
+cookies    training  1.0000  0.9639  3 1 0              3 0 1
+```
+Any signal can go unless it's frozen or its weight is already zero. The next is the one whose dropping
+leaves the highest mean training quality, and of equals the one declared last. Dropping stops when that
+would be more than the allowance below what tuning reached, so the allowance is for all of the drops
+together. An allowance of 0 still drops what costs nothing.
+
+**Training quality still never ends below that of your starting weights.** If the drops would take it
+there, the last ones are undone. So if you start from weights that are already tuned, little or
+nothing may be dropped, whatever the allowance.
+
+`formula`, `training`, `held_out` and `suffered` are about the shortened formula, while `steps` and
+`converged` describe the tuning before the drops. In cross-validation, each fold's formula is
+shortened in the same way, by the queries that it was tuned on.
+
+Each drop measures the training queries once for each signal that could go. With a dozen signals,
+that adds about a tenth to the time.
 
 ## Cross-validating
 With few queries, one hold-out can't tell you whether tuning helped. Give `folds`, and each training
@@ -172,23 +216,30 @@ and 550 MB. With 150 queries of 100 candidates they take under a second.
 ## What's proved
 These hold for every call of `tune` that ends without a panic. "Quality" here is the package's own
 measure, and that it's NDCG, averaged over the orders of any ties, is only tested.
-- Training quality with the tuned weights is no lower than with the starting ones. That holds because
-  each move is measured before it's kept.
+- Training quality with the final weights is no lower than with the starting ones. That holds because
+  each move and each drop is measured before it's kept.
 - A helpful signal's weight isn't negative, a harmful one's isn't positive, and a frozen one is
   exactly as it was given.
 - Each of your queries whose grades differ goes whole to one side, and the sides hold nothing else.
   The other queries are in `skipped`.
 - With `:named`, the held-out queries are exactly the named ones that aren't skipped, and if you
   named any there's at least one. With `:percent(0)` there are none.
-- The weights and the steps are worked out from the training side alone. `training` reports that
-  side, `held_out` reports the other, and no id is in both.
+- The weights, the steps and the drops are worked out from the training side alone. `training`
+  reports that side, `held_out` reports the other, and no id is in both.
 - A query's `before` and `after` are the quality of its own candidates, at your cutoff, with your
-  starting weights and with the tuned ones. A side's `before` and `after` are their means, rounded
+  starting weights and with the final ones. A side's `before` and `after` are their means, rounded
   down to nine places.
 - `suffered` has each query whose quality fell, and no other. Each lists as many of that query's own
   candidates as the cutoff counts. That they're the top ones, and which of them tie, is only tested.
 - If `converged` is true, the search finds no move that gains more than `min_gain` for any weight
-  that isn't frozen, with your limits, cutoff and digits. That it misses none is only tested.
+  that isn't frozen, with your limits, cutoff and digits, before any drops. That it misses none is
+  only tested.
+- The drops together cost no more mean training quality than `drop_allowance`. Without it there are
+  none, and the final formula and each fold's are what the search reached.
+- Each signal in `drops` isn't frozen, had the weight that's listed, which wasn't zero, and ends at
+  zero. No other weight changes, and the last drop's `quality` is `training.after`.
+- Dropping doesn't stop while the cheapest drop is within the allowance and no worse than the start.
+  That the drops are made and listed cheapest first is only tested.
 - Bad names, ids, counts and numbers are refused, as listed above. Other input is accepted if its
   queries can be divided, and any folds can be made. With `:named` or `:percent(0)`, they can be just when each named query
   exists, one is left to train on, and the named ones, if any, aren't all skipped. For other
@@ -197,8 +248,9 @@ measure, and that it's NDCG, averaged over the orders of any ties, is only teste
 - `cross_validation` is there just when you gave `folds`, and has as many as you asked for. Each
   training query is in exactly one, and they hold no other query. With `:listed`, a query's fold is
   that of a list which names it.
-- A fold's weights, and whether it converged, come from the same search as the final formula's, run
-  on just the training queries outside that fold. They keep your sign limits and frozen weights.
+- A fold's weights, and whether it converged, come from the same search and dropping as the final
+  formula's, run on just the training queries outside that fold. They keep your sign limits and frozen
+  weights.
 - A cross-validated query's `before` and `after` are the quality of its own candidates, with your
   starting weights and with its own fold's. The overall `before` and `after` are their means, rounded
   down, and the cross-validated `suffered` has each query whose quality fell, and no other.
@@ -209,9 +261,12 @@ measure, and that it's NDCG, averaged over the orders of any ties, is only teste
 - That a setback's lists are the top of each ranking, with its ties marked.
 - That a weight which moves keeps off every crossing that changes a query's quality.
 - That each move is a best one within its limit and digits, that no move is missed, and that `steps`
-  lead from the start to the result. Whole calls are replayed against a search of every crossing.
+  lead from the start to the weights before any drops. Whole calls are replayed against a search of
+  every crossing.
   Where different scores agree to about 14 digits, as they can beside a date in milliseconds, a move
   may be missed, or be worse than a weight near which rounding ties them (NOTES.md).
+- The order of the drops, the quality after each but the last, that none is listed twice, and that no
+  more are undone than it takes to end no worse than the start, against a plain model.
 - Which `Problem` a refusal names, its message, and that `tune` doesn't panic on any floats.
 - The defaults, the size and stability of the held-out share, the order of `suffered`, the names in a
   formula, `weight` and `score`, and the printed page.
@@ -224,4 +279,4 @@ measure, and that it's NDCG, averaged over the orders of any ties, is only teste
   order of the cross-validated losses.
 - That a long query is tuned in memory proportional to its candidates, however its signals are related.
 - That on large made-up data, held-out and cross-validated quality come within 0.01 of the formula
-  behind the grades.
+  behind the grades, and that a small allowance drops the two signals that are pure noise.

@@ -42,3 +42,24 @@ test "cross-validating the demo's searches prints what the README shows" {
     cookies                  5  1.0000  0.9639
     """
 }
+
+test "dropping from the demo's formula prints what the README shows" {
+  options = Options { holdout: :percent(0), drop_allowance: 0.04 }
+  expect "{rankweights.tune(signals, graded_searches(), options)}" == """
+    score = 1 * text_match + 15 * stars
+
+    signal      start  tuned
+    text_match      1      1
+    stars           1     15
+    saves       0.005      0
+    minutes         0      0
+
+    Dropped: minutes.
+
+    NDCG      queries  before   after  better  worse
+    training       10  0.8686  0.9216       3      1
+
+    got worse  side      before   after  top grades before  top grades after
+    cookies    training  1.0000  0.9639  3 1 0              3 0 1
+    """
+}
