@@ -55,7 +55,9 @@ fn lead(weights: [F64], a: Candidate, b: Candidate) -> F64 {
 fn is_rounding_apart(weights: [F64], a: Candidate, b: Candidate) -> Bool {
   var size = 0.0
   for i, weight in weights {
-    if a.values[i] != b.values[i] { size += (weight * a.values[i]).abs() }
+    if a.values[i] != b.values[i] {
+      size += weight.abs() * max(a.values[i].abs(), b.values[i].abs())
+    }
   }
 
   lead(weights, a, b).abs() <= size * 1e-15

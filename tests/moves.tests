@@ -173,6 +173,21 @@ test "with values that only rounding sets apart, every move is a best one and no
   expect_best_moves(signals_of(declared), examples, settings.options(cutoff))
 }
 
+test "a weight needn't chase a crossing that rounding makes with a score of zero" {
+  // In q2, 0.1 * (0.1 + 0.2) - 0.1 * 0.3 isn't quite 0, so it seems to cross a 0 when s1 is tiny.
+  values = [0.0, 0.3, 0.1 + 0.2, -0.3, -0.1 - 0.2, 1.0]
+  seed: u64 = 12_717_851_124_889_317_352
+  examples = random_queries(seed, 4, 3, (edit rng, _) => values[rng.below(values.size)])
+  declared = [
+    Signal { name: "s0", start: 0.1, limit: :frozen },
+    Signal { name: "s1" },
+    Signal { name: "s2", start: -0.1, limit: :harmful },
+  ]
+
+  options = Options { seed, cutoff: 2, digits: 1, min_gain: 0, max_rounds: 1 }
+  expect_best_moves(declared, examples, options)
+}
+
 test "a gain isn't passed over for one that rounding only seems to offer" {
   // No positive weight sets the candidates of `tied` apart. A negative one puts `real` right.
   tied = query("tied", [(0, [1.0, 0.3]), (1, [1.0, 0.1 + 0.2])])
