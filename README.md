@@ -215,7 +215,16 @@ and 550 MB. With 150 queries of 100 candidates they take under a second.
 
 ## What's proved
 These hold for every call of `tune` that ends without a panic. "Quality" here is the package's own
-measure, and that it's NDCG, averaged over the orders of any ties, is only tested.
+measure. That it's NDCG, averaged over the orders of any ties, is only tested, and it has two known
+faults (REVIEWS.md):
+- **It can differ widely from the quality of ranking by `score`.** Beside a large value, such as a date
+  in milliseconds, a long run of close but different scores can count as one tie. Tuning or dropping
+  can then make your real ranking worse, while the report shows no loss. So give an age in days, say,
+  in place of such a date.
+- Each query's quality is rounded to nine places, so two equally good formulas can count as unequal.
+  A drop that costs nothing may then not be made, or the wrong one of two equal drops may go first.
+
+By that measure:
 - Training quality with the final weights is no lower than with the starting ones. That holds because
   each move and each drop is measured before it's kept.
 - A helpful signal's weight isn't negative, a harmful one's isn't positive, and a frozen one is
@@ -231,23 +240,24 @@ measure, and that it's NDCG, averaged over the orders of any ties, is only teste
   down to nine places.
 - `suffered` has each query whose quality fell, and no other. Each lists as many of that query's own
   candidates as the cutoff counts. That they're the top ones, and which of them tie, is only tested.
-- If `converged` is true, the search finds no move that gains more than `min_gain` for any weight
-  that isn't frozen, with your limits, cutoff and digits, before any drops. That it misses none is
-  only tested.
+- If `converged` is true, then before any drops the search could find no further move that gains more
+  than `min_gain`, with your limits, cutoff and digits. That it overlooks no move is only tested.
 - The drops together cost no more mean training quality than `drop_allowance`. Without it there are
   none, and the final formula and each fold's are what the search reached.
 - Each signal in `drops` isn't frozen, had the weight that's listed, which wasn't zero, and ends at
   zero. No other weight changes, and the last drop's `quality` is `training.after`.
 - Dropping doesn't stop while the cheapest drop is within the allowance and no worse than the start.
   That the drops are made and listed cheapest first is only tested.
-- Bad names, ids, counts and numbers are refused, as listed above. Other input is accepted if its
-  queries can be divided, and any folds can be made. With `:named` or `:percent(0)`, they can be just when each named query
-  exists, one is left to train on, and the named ones, if any, aren't all skipped. For other
-  percentages that's only tested. A number of folds can be made just when it's from 2 to the number
-  of training queries. Which lists are accepted is only tested.
-- `cross_validation` is there just when you gave `folds`, and has as many as you asked for. Each
-  training query is in exactly one, and they hold no other query. With `:listed`, a query's fold is
-  that of a list which names it.
+- A repeated name or query id, a wrong number of values, a number out of range and a starting weight
+  of the wrong sign are all refused. Other input is refused only over its hold-out or its folds.
+- `:percent(0)` is refused just when no query's grades differ. `:named` is refused just when an id is
+  unknown, no query is left to train on, or you name only skipped queries. When other percentages are
+  refused is only tested.
+- A number of folds is accepted just when it's from 2 to the number of training queries. Which lists
+  of folds are accepted is only tested.
+- `cross_validation` is there just when you gave `folds`, and has as many folds as you asked for. Each
+  training query is in exactly one, and they hold no other query. With `:listed`, a query is in the
+  fold that you listed it in.
 - A fold's weights, and whether it converged, come from the same search and dropping as the final
   formula's, run on just the training queries outside that fold. They keep your sign limits and frozen
   weights.
