@@ -65,3 +65,54 @@ and b are free from 0.
 - Ties of 41 to 10,000 candidates, past place 8,190 too: equally good rankings stayed equal.
 - Speed with many ties, 20,000 candidates, 256 grades and 200 folds: 11 s at most. The benchmark's
   10,000 queries took 5 s with drops.
+
+## 2027-01-07, a second review, at cffc267
+No new bug. The code is unchanged, so the two above are still open. Cases are written as above, and
+"fresh" is a signal that halves each week: 0.5 ^ (age in days / 7).
+
+### Gaps, for the owner to decide, worst first
+1. **Tuning can make a tie that `score` doesn't have, and so report a loss as a gain.** NOTES.md lets
+   scores that agree to 14 digits tie, which is why I don't call this a bug. But the only cost that it
+   names is a missed move. Unlike bug 1, this needs no large value and no long run of scores.
+   - The signals are title, frozen at 1, and fresh and stars, both helpful from 1. One query is
+     0 (1, 2^-50, 3), 2 (1, 2^-52, 2) and 1 (1, 2^-51, 1), which are pages about a year old.
+   - It moved stars to 0, counted all three as tied, and reported 0.6697 to 0.8100 and "No query got
+     worse." With 20 such queries, `:percent(20)` and five folds, the verdict was "better".
+   - `score` gives three different, exact numbers. By them, the grades go from 0 2 1 to 0 1 2, the
+     worst order, and NDCG falls from 0.6697 to 0.6199.
+   - On small random calls with such a signal, 0.02% to 0.2% ended below their start by `score`. None
+     of 1,200 with 20 or 100 queries did. But with a flag, a decaying signal and stars, about half of
+     the runs of 100 queries left out of `suffered` a query that got worse by `score`.
+2. **A decaying signal can get a weight so large that a frozen signal stops counting.** It is the best
+   interval, as SPEC.md asks, but README.md only warns that such signals are slow.
+   - The signals are text, frozen at 1, and fresh, helpful from 1. One query is 1 (1, 2^-100) and
+     0 (2, 2^-110). The formula is "1 * text + 3e+30 * fresh", so two of today's pages get the same
+     `score` with a text of 0 or of 1,000.
+   - It happens on random data too: 100 queries of 20 pages up to five years old, with text, fresh and
+     stars. Where age mattered most to the grades, text no longer counted for today's pages in 50 runs
+     of 50. Where it mattered half as much as text, that happened in none.
+3. **With one query in each fold, the verdict is often wrong.** README.md calls the interval a rough
+   guide. With 100 queries of ten candidates and three signals of pure noise, free from 0, the true gain
+   is 0. With 100 folds, it said "better" in 28 runs of 200, and "worse" in 45. With five folds those
+   were 6% and 9%. Two standard errors suggest about 2.5% each.
+4. **A deep cutoff is costly,** as README.md warns. The benchmark with 200 queries of 1,000 candidates
+   took 0.7 s and 76 MB at a cutoff of 10, and 66 s and 1.3 GB at 1,000.
+5. **A name with an operator in it makes the formula read wrongly.** A weight of -1 for the signal
+   "price - discount" prints as "-1 * price - discount".
+
+### What else was tried, and held
+All calls but the benchmark's came from a separate project that used `stet add`. README.md's first
+example prints as shown.
+- 13,000 calls on small integers, mixing sign limits, digits, named hold-outs, listed folds and drops.
+  Each was refused just when it should be. The setbacks' top candidates, ties and order were right, and
+  the printed formula read back exactly. Other held-out values, extra signals frozen at 0, and giving
+  every query twice changed no weight. Adding a constant to a query's values changed one, at no cost.
+- In 2,800 of those, with one or two digits, no readable weight from 0.001 to 9,900 was a missed move.
+  Tuning again from a converged result never moved a weight.
+- 53,000 calls on signals such as counts, prices, F32 values, decays, dates in seconds and -3.4e38 for
+  "missing". None panicked or took a second. Ten ended below their start by `score`, by 0.02 at most,
+  each with tiny or huge values, as in gap 1 and bug 1.
+- Grades made from a known formula, with 2 to 12 signals of scales from 1e-6 to 1e6: held-out quality
+  was at least 0.997 in all 90 runs. One call gave the same report on one core as on four.
+- 15 digits on 20,000 queries took no longer than a second, and ids with escape codes or
+  direction marks print safely.
