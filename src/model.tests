@@ -27,8 +27,12 @@ pub fn standings(weights: [F64], example: Query) -> List<(Int, u8)> {
 }
 
 pub fn quality(weights: [F64], example: Query, cutoff: Int) -> F64 {
-  ranked = standings(weights, example).sorted()
-  ideal = example.candidates.map(candidate => candidate.grade).sorted().reversed()
+  quality_of(standings(weights, example).sorted(), cutoff)
+}
+
+// `ranked` is a query's standings, best first.
+pub fn quality_of(ranked: [(Int, u8)], cutoff: Int) -> F64 {
+  ideal = ranked.map(each => each.1).sorted().reversed()
   var gain = 0.0, ideal_gain = 0.0
   for i in 0..min(cutoff, ranked.size) {
     tie = ranked.filter(each => each.0 == ranked[i].0)
