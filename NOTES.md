@@ -17,7 +17,9 @@
 6. When a weight moves, it moves into the best interval that its limit and its digits allow. A drop
    isn't a move.
 7. If I name any query to hold out, I get held-out results or a refusal.
-8. A query's quality is the mean of its NDCG over every order of its tied candidates.
+8. A query's quality is the mean of its NDCG over every order of its tied candidates, ranked by the
+   formula's own scores. Candidates tie if their scores are the same or equal on paper, and otherwise
+   the higher ranks first. Neither a shared value nor a run of close scores ties different scores.
 9. No query has a say in the weights that cross-validate it. A fold's formula is exactly what plain
    tuning gives on the other folds' queries alone, with the same allowance for drops.
 10. Asking for cross-validation changes nothing else in the report.
@@ -32,20 +34,22 @@
 - A starting weight that breaks its sign limit is refused, since mending it could break rule 1.
 - If the best interval is too narrow for a readable weight, readability wins. The search takes the
   best interval that holds a number of three significant digits, or as many as are asked for.
-- Rule 6 has a limit where rounding ties scores. Scores that agree to about 14 digits tie, as they
-  can beside a date in milliseconds or with a saturated probability. Quality then changes where no
-  candidates cross, and measuring every readable weight there would take far too long. So if the
-  best interval's weight falls short, the most promising weight of each power of ten is measured,
-  while it promises more than the best so far, and the best of those wins. A better weight within a
-  factor of 20 of such ties can still be missed, even when tuning says that it converged.
+- Rule 6 has a limit where rounding ties scores, as when a score is too large to show a tiny term.
+  Quality then changes where no candidates cross, and measuring every readable weight there would
+  take far too long. So if the best interval's weight falls short, the most promising weight of each
+  power of ten is measured, while it promises more than the best so far, and the best of those wins.
+  A better weight within a factor of 20 of such ties can still be missed, even when tuning says that
+  it converged.
 - Two rankings whose NDCG is equal by coincidence, as with a grade of 1 in first place and a grade of
   3 in seventh, have exactly the same quality. Only past place 8,190, or with a tie of more than 40
   candidates, might rounding still set them a billionth apart.
 - Two queries are the same one when their ids are equal, byte for byte. "Shoes" and "shoes" are two
   queries, and may land on different sides.
 - Each place that a tie covers within the cutoff earns the mean grade of the whole tie, including
-  its members below the cutoff. Scores that differ only by rounding, as 0.1 + 0.2 and 0.3 do, are
-  tied.
+  its members below the cutoff.
+- Ties are formed from the top down. The candidates with one score join the tie above them together
+  or not at all. They join if each candidate on either side is equal on paper to the one on the other
+  side whose values sort first.
 - A suffered query's top candidates list a tie lowest grade first.
 - Every query counts equally, however many candidates it has.
 - Weights are tried in the order that their signals were declared, and another order may end at

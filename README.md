@@ -95,6 +95,20 @@ query's candidates that could reach the top, so on long lists a deep cutoff cost
 do two signals that rise together. A signal whose values span more than 15 powers of ten, as a
 saturated probability's do, can make it take six times as long.
 
+## Ties and rounding
+Quality is that of the ranking that `formula.score` gives. Candidates tie if their scores are the same,
+or equal on paper, as 0.1 + 0.2 and 0.3 are. Otherwise the higher score ranks first.
+
+Floats can't always tell rounding from a real difference, so "equal on paper" goes by one rule. Leave
+out the signals whose values the two candidates share. They're equal if their remaining terms, each a
+weight times a value, cancel to within 2^-52 (about 2e-16) of those terms' total size. A whole weight
+times a whole value, each up to 2^53, is exact and adds nothing to that size. The limits are:
+- A real difference that's smaller than that ties. Values that you rounded more than once, or to F32,
+  may not.
+- The same scores are never parted, and no score is ranked above a higher one. So two different scores
+  that are equal on paper may not tie if a third candidate, which isn't equal to both, has either score
+  or one between them.
+
 ## Dropping signals
 Give `drop_allowance` to trade a little quality for a shorter formula. When tuning ends, converged or
 not, signals are dropped one at a time. A drop sets one weight to zero and changes no other. Here are
@@ -215,12 +229,8 @@ and 550 MB. With 150 queries of 100 candidates they take under a second.
 
 ## What's proved
 These hold for every call of `tune` that ends without a panic. "Quality" here is the package's own
-measure. That it's NDCG, averaged over the orders of any ties, is only tested, and it has two known
-faults (REVIEWS.md):
-- **It can differ widely from the quality of ranking by `score`.** Beside a large value, such as a date
-  in milliseconds, a long run of close but different scores can count as one tie. Tuning or dropping
-  can then make your real ranking worse, while the report shows no loss. So give an age in days, say,
-  in place of such a date.
+measure. That it's NDCG by the formula's own scores, averaged over the orders of any ties, is only
+tested, and it has a known fault (REVIEWS.md):
 - Each query's quality is rounded to nine places, so two equally good formulas can count as unequal.
   A drop that costs nothing may then not be made, or the wrong one of two equal drops may go first.
 
@@ -268,13 +278,15 @@ By that measure:
 ## What's only tested
 - That the quality which is measured and reported is the mean NDCG over every order of a query's
   ties, against a list of all those orders and a plain model.
+- That the ranking and its ties are those of `score`, beside dates and decayed values too, against
+  exact decimals.
 - That a setback's lists are the top of each ranking, with its ties marked.
 - That a weight which moves keeps off every crossing that changes a query's quality.
 - That each move is a best one within its limit and digits, that no move is missed, and that `steps`
   lead from the start to the weights before any drops. Whole calls are replayed against a search of
   every crossing.
-  Where different scores agree to about 14 digits, as they can beside a date in milliseconds, a move
-  may be missed, or be worse than a weight near which rounding ties them (NOTES.md).
+  Where rounding ties scores, as it does 1 + 2^-60 and 1 + 2^-61, a move may be missed, or be worse
+  than a weight near such ties (NOTES.md).
 - The order of the drops, the quality after each but the last, that none is listed twice, and that no
   more are undone than it takes to end no worse than the start, against a plain model.
 - Which `Problem` a refusal names, its message, and that `tune` doesn't panic on any floats.

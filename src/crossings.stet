@@ -5,7 +5,7 @@
 import ./ndcg { Cutoff, Worth, Yardstick }
 import ./queries { Query }
 import ./readable
-import ./scores { Score }
+import ./scores { Score, Scored }
 
 pub table Direction | sign: F64 {
   up                | 1.0
@@ -23,7 +23,7 @@ pub data Change { at: F64, points: Int }
 pub data Profile { first_points: Int, changes: List<Change> }
 
 // A candidate's score is base + slope * distance. Lines that tie at every distance share a worth.
-type Line { base: Score, slope: Score, worth: Worth }
+type Line { candidate: Int, base: Score, slope: Score, worth: Worth }
 
 // A line's rivals are the lines of another worth. When the weight is `at` this distance, one more
 // of them is above it, or one fewer. The line is named by its place in the ranking at zero.
@@ -71,7 +71,9 @@ pub fn profile(
   cutoff: Cutoff,
 ) -> Profile {
   yardstick = Yardstick(query, cutoff)
-  lines = contenders(ranked_lines(weights, signal, direction, query), cutoff)
+  var others = copy weights
+  others[signal] = 0.0
+  lines = contenders(ranked_lines(others, signal, direction, query), cutoff)
   var gain = i128(0)
   for place, line in lines { gain += yardstick.gain(line.worth, place) }
   first_points = yardstick.points(gain)
@@ -80,7 +82,7 @@ pub fn profile(
   for place, line in lines {
     // An irrelevant candidate earns nothing in any place.
     rivals_above.push(
-      if line.worth == 0 { 0 } else { follow(lines, place, cutoff, edit crossings) }
+      if line.worth == 0 { 0 } else { follow(lines, place, others, query, cutoff, edit crossings) }
     )
   }
 
@@ -104,13 +106,14 @@ pub fn profile(
   found.without_idle_meetings(distance => {
     var trial = copy weights
     trial[signal] = direction.sign * distance
-    ndcg.points(trial, query, cutoff)
+    if has_meeting(trial, signal, query) { ndcg.points(trial, query, cutoff) } else { none }
   })
 }
 
 // Where many lines meet, their losses and gains may cancel. If their tie is as good as the ranking
 // to either side, nothing changes there, and it may hold the only readable weight of an interval.
-fn Profile.without_idle_meetings(self, points_at: fn(F64) -> Int) -> Profile {
+// `tied_points` is none at a distance that misses the tie, as a decimal may if they meet at 13/15.
+fn Profile.without_idle_meetings(self, tied_points: fn(F64) -> Int?) -> Profile {
   var changes = List<Change>(), points = @first_points, rest = @changes[..]
   while rest.first() is some(first) {
     decreases rest.size
@@ -123,7 +126,7 @@ fn Profile.without_idle_meetings(self, points_at: fn(F64) -> Int) -> Profile {
     is_idle = net == 0
       and meeting[count - 1].at.is_finite()
       and readable.roundest(first.at, meeting[count - 1].at, 15) is some(distance)
-      and points_at(distance) == points
+      and tied_points(distance) == points
     if not is_idle { changes.extend(meeting) }
   }
 
@@ -161,25 +164,29 @@ fn has_meeting(weights: [F64], signal: Int, query: Query) -> Bool {
   false
 }
 
-// Returns the lines as they rank just past zero. Lines that only rounding sets apart are tied, as
-// in ndcg.top.
-fn ranked_lines(weights: [F64], signal: Int, direction: Direction, query: Query) -> List<Line> {
-  var others = copy weights
-  others[signal] = 0.0
-  var lines = query.candidates.map(candidate => Line {
-    base: scores.score(others, candidate.values),
-    slope: scores.term(direction.sign * candidate.values[signal], weights.size),
-    worth: ndcg.worth_of(candidate.grade),
+// Returns the lines as they rank just past zero, with ties as in ndcg.top. `others` are the weights
+// with this signal's at zero.
+fn ranked_lines(others: [F64], signal: Int, direction: Direction, query: Query) -> List<Line> {
+  var lines = List.filled_by(query.candidates.size, at => {
+    candidate = query.candidates[at]
+    Line {
+      candidate: at,
+      base: scores.score(others, candidate.values),
+      slope: scores.term(direction.sign * candidate.values[signal], others.size),
+      worth: ndcg.worth_of(candidate.grade),
+    }
   })
 
-  scores.rank_directly(
-    edit lines,
-    line => line.base,
-    (edit level) => scores.rank(edit level, line => line.slope, share_worth),
-  )
+  alone = List.filled_by(others.size, i => if i == signal { direction.sign } else { 0.0 })
+  scores.rank(edit lines, others, query.candidates, base_of, (edit level) => {
+    scores.rank(edit level, alone, query.candidates, slope_of, share_worth)
+  })
 
   lines
 }
+
+fn base_of(line: Line) -> Scored { Scored { at: line.candidate, score: line.base } }
+fn slope_of(line: Line) -> Scored { Scored { at: line.candidate, score: line.slope } }
 
 fn share_worth(edit twins: [Line]) {
   worth = ndcg.mean_worth(twins, line => line.worth)
@@ -202,12 +209,19 @@ fn contenders(ranked: [Line], cutoff: Cutoff) -> List<Line> {
 // If two signals rise together, every pair of lines crosses, which is too many to list. But a line
 // is out of the top while it has `cutoff` rivals still to pass, and once that many have passed it.
 // So its earlier rises count as made from the start, and its later falls are left out.
-fn follow(ranked: [Line], place: Int, cutoff: Cutoff, edit found: List<Crossing>) -> Int {
+fn follow(
+  ranked: [Line],
+  place: Int,
+  others: [F64],
+  query: Query,
+  cutoff: Cutoff,
+  edit found: List<Crossing>,
+) -> Int {
   line = ranked[place]
   var never_passed = 0, last_rises = Heap<F64>(), first_falls = Heap<F64>()
   for upper in ranked[..place] {
     if upper.worth == line.worth { continue }
-    match overtakes_at(line, upper) {
+    match overtakes_at(line, upper, others, query) {
       some(at) => _ = keep_best(edit last_rises, cutoff, at, is_smaller)
       none => never_passed += 1
     }
@@ -215,7 +229,7 @@ fn follow(ranked: [Line], place: Int, cutoff: Cutoff, edit found: List<Crossing>
 
   for lower in ranked[place + 1..] {
     if lower.worth == line.worth { continue }
-    at = overtakes_at(lower, line) else continue
+    at = overtakes_at(lower, line, others, query) else continue
     _ = keep_best(edit first_falls, cutoff, at, is_larger)
   }
 
@@ -245,24 +259,46 @@ fn keep_best(
 fn is_smaller(a: F64, b: F64) -> Bool { a < b }
 fn is_larger(a: F64, b: F64) -> Bool { a > b }
 
-fn overtakes_at(lower: Line, upper: Line) -> F64? {
+fn overtakes_at(lower: Line, upper: Line, others: [F64], query: Query) -> F64? {
+  if lower.slope.value <= upper.slope.value { return none }
+  if is_far_above(lower.slope, upper.slope) and is_far_above(upper.base, lower.base) {
+    return passing_distance(lower, upper)
+  }
+
+  // The noise may come from a large value that the two share, so this measures one from the other.
+  lead = scores.lead(
+    others,
+    query.candidates[upper.candidate].values,
+    query.candidates[lower.candidate].values,
+  )
+  rate = scores.lead([1.0], [lower.slope.value], [upper.slope.value])
+
   // Slopes that only rounding sets apart are parallel. Otherwise the search would chase their
   // crossing with a weight such as 1e16.
-  if not lower.slope.is_above(upper.slope) { return none }
+  if rate.lowest() <= 0.0 { return none }
+  zero = Score { value: 0.0, noise: 0.0 }
+  passing_distance(
+    Line { ..lower, base: zero, slope: rate },
+    Line { ..upper, base: lead, slope: zero },
+  )
+}
 
-  // Of two lines that are tied at zero the steeper is above already, unless a third line's slope
-  // ties with both of theirs.
-  if lower.base.value >= upper.base.value { return none }
+// Whether the gap is so wide that the margin covers its noise.
+fn is_far_above(high: Score, low: Score) -> Bool {
+  (high.value - low.value) * margin > high.noise + low.noise
+}
 
-  // Around the crossing the two are tied. That mustn't draw a weight there, so a better line passes
-  // where the tie ends, and a worse one where it begins. Where many lines meet, that puts every
-  // loss before every gain, however their crossings are rounded.
-  if lower.worth > upper.worth {
-    (upper.base.highest() - lower.base.lowest()) / (lower.slope.lowest() - upper.slope.highest())
+// Around their crossing two lines are tied. That mustn't draw a weight there, so a better line
+// passes where the tie ends, and a worse one where it begins. Where many lines meet, that puts
+// every loss before every gain, however their crossings are rounded.
+fn passing_distance(lower: Line, upper: Line) -> F64 {
+  (lead, rate) = if lower.worth > upper.worth {
+    (upper.base.highest() - lower.base.lowest(), lower.slope.lowest() - upper.slope.highest())
   } else {
-    lead = max(upper.base.lowest() - lower.base.highest(), 0.0)
-    lead / (lower.slope.highest() - upper.slope.lowest())
+    (upper.base.lowest() - lower.base.highest(), lower.slope.highest() - upper.slope.lowest())
   }
+
+  max(lead, 0.0) / rate
 }
 
 // Distances aren't negative, so their bits are in the same order as they are.

@@ -50,6 +50,13 @@ test "lines that only tie through a third one part when it moves away" {
     == Profile { first_points: full, changes: [] }
 }
 
+test "a meeting whose tie changes the quality is kept, though no decimal falls on it" {
+  // All three meet at 13/15, and to either side the relevant one is second.
+  meeting = query("q", [(0, [0.2, 0.9, 1.0]), (0, [0.4, 0.3, 0.4]), (2, [0.3, 0.6, 0.7])])
+  changes = profile([-2.0, 0.0, 0.2], 1, :down, meeting, 10).changes
+  expect changes.map(change => change.at.to_fixed(9)) == ["0.866666667", "0.866666667"]
+}
+
 type SignalIndex = Int where 0 <= it < 3
 
 test "the profile gives the quality that ranking afresh does" (

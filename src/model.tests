@@ -1,5 +1,6 @@
 // Ranking, NDCG and the best weight from their definitions, slowly. It calls none of the package's
 // code.
+import big { Integer }
 import ./queries { Candidate, Query }
 import ./signals { Limit }
 
@@ -16,14 +17,58 @@ fn score_bounds(weights: [F64], candidate: Candidate) -> (F64, F64) {
   (score - noise, score + noise)
 }
 
-// For each candidate, how far down it ranks, and its grade. One candidate is only ahead of another
-// if there's a line between them that no candidate's bounds straddle.
+// The exact product, in units of 2^-2400.
+fn exact_term(weight: F64, value: F64) -> Integer {
+  ((a, a_exponent), (b, b_exponent)) = (weight.frexp(), value.frexp())
+  [some(x), some(y)] =
+    [a, b].map(part => Integer.from_float(part.ldexp(53))) else panic("it's finite")
+  x.mul(y).shl(2400 + a_exponent + b_exponent - 106)
+}
+
+// README.md's rule: the terms in which they differ cancel, to within 2^-52 of those that aren't
+// whole.
+fn is_equal_on_paper(weights: [F64], a: Candidate, b: Candidate) -> Bool {
+  var gap = Integer.from_int(0), size = Integer.from_int(0)
+  for i, weight in weights {
+    if a.values[i] == b.values[i] { continue }
+    for value in [a.values[i], -b.values[i]] {
+      term = exact_term(weight, value)
+      gap = gap.add(term)
+      if [weight, value].any(number => number != number.round() or number.abs() > 2.0.powi(53)) {
+        size = size.add(term.abs())
+      }
+    }
+  }
+
+  gap.abs().shl(52).compare(size) <= 0
+}
+
+fn score(weights: [F64], candidate: Candidate) -> F64 {
+  List.filled_by(weights.size, i => weights[i] * candidate.values[i]).sum()
+}
+
+fn is_tied(weights: [F64], a: Candidate, b: Candidate) -> Bool {
+  score(weights, a) == score(weights, b) or is_equal_on_paper(weights, a, b)
+}
+
+// For each candidate, how far down it ranks, and its grade. From the top down, the candidates with
+// one score join the tie above them if each is equal on paper to each of its members.
 pub fn standings(weights: [F64], example: Query) -> List<(Int, u8)> {
-  bounds = example.candidates.map(candidate => score_bounds(weights, candidate))
-  lines = bounds.map(each => each.0).filter(line => not bounds.any(each => each.0 < line <= each.1))
-  List.filled_by(bounds.size, i => {
-    (lines.count(line => line > bounds[i].1), example.candidates[i].grade)
-  })
+  all = example.candidates
+  scores = all.map(candidate => score(weights, candidate))
+  order = List.filled_by(all.size, i => i).sorted_by(i => -scores[i])
+  var found = all.map(candidate => (0, candidate.grade)), tie = List<Int>(), depth = 0
+  for level in order.chunks_by(i => scores[i]) {
+    if not level.all(i => tie.all(j => is_equal_on_paper(weights, all[i], all[j]))) {
+      tie.clear()
+      depth += 1
+    }
+
+    tie.extend(level)
+    for i in level { found[i].0 = depth }
+  }
+
+  found
 }
 
 pub fn quality(weights: [F64], example: Query, cutoff: Int) -> F64 {
@@ -164,10 +209,8 @@ fn lost_lead(weights: [F64], a: Candidate, b: Candidate) -> F64 {
 // apart.
 fn is_blurred(weights: [F64], signal: Int, example: Query) -> Bool {
   example.candidates.any(a => example.candidates.any(b => {
-    (a_bounds, b_bounds) = (score_bounds(weights, a), score_bounds(weights, b))
-    is_tied = a_bounds.0 <= b_bounds.1 and b_bounds.0 <= a_bounds.1
     true_lead = lead(weights, a, b) + lost_lead(weights, a, b)
-    is_tied and (true_lead != 0.0 or a.values[signal] != b.values[signal])
+    is_tied(weights, a, b) and (true_lead != 0.0 or a.values[signal] != b.values[signal])
   }))
 }
 

@@ -2,7 +2,7 @@
 // cumulative gain (NDCG).
 import parallel
 import ./queries { Query }
-import ./scores
+import ./scores { Scored }
 
 // How many of the top places count.
 pub type Cutoff = Int where it >= 1
@@ -48,7 +48,9 @@ pub fn ranking(weights: [F64], query: Query) -> List<Entry> {
     List.filled_by(scored.size, at => Entry { at, worth: worth_of(query.candidates[at].grade) })
   scores.rank(
     edit ranked,
-    entry => scored[entry.at],
+    weights,
+    query.candidates,
+    entry => Scored { at: entry.at, score: scored[entry.at] },
     (edit tied) => {
       tied.sort_with((a, b) => a.worth < b.worth)
       worth = mean_worth(tied, entry => entry.worth)

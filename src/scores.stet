@@ -1,4 +1,5 @@
 // Adds up scores, and ranks by them without trusting differences that are only rounding.
+import ./queries { Candidate }
 
 // Rounding may have moved `value` by as much as `noise`.
 pub data Score { value: F64, noise: F64 }
@@ -26,21 +27,82 @@ fn noise_of(magnitude: F64, term_count: Int) -> F64 { magnitude * F64(term_count
 pub fn Score.lowest(self) -> F64 { @value - @noise }
 pub fn Score.highest(self) -> F64 { @value + @noise }
 
-// Whether it's higher by more than rounding could explain.
-pub fn Score.is_above(self, other: Score) -> Bool { @lowest() > other.highest() }
+// How much higher the values `a` score than `b` on paper. A value that they share has no part in it
+// or in its noise, and a whole weight times a whole value adds no noise.
+pub fn lead(weights: [F64], a: [F64], b: [F64]) -> Score {
+  require weights.size == a.size, weights.size == b.size
 
-// Puts the highest score first. Scores whose noise overlaps are tied, as 0.1 + 0.2 and 0.3 are, and
-// each tie is passed to `settle`. Otherwise tuning would take credit for lucky rounding.
-pub fn rank<T: Plain>(edit items: [T], score_of: fn(T) -> Score, settle: fn(edit [T])) {
-  items.sort_with((a, b) => score_of(a).highest() > score_of(b).highest())
+  var whole = i128(0), rest = FineSum {}, magnitude = 0.0
+  for i, weight in weights {
+    if a[i] == b[i] { continue }
+    for value in [a[i], -b[i]] {
+      if exact_whole(weight) is some(x) and exact_whole(value) is some(y) {
+        whole += i128(x) * y
+      } else {
+        rest.add_product(weight, value)
+        magnitude += (weight * value).abs()
+      }
+    }
+  }
+
+  // A weight and a value may each be off by half an epsilon of its size.
+  Score { value: F64(whole) + rest.rounded + rest.lost, noise: magnitude * F64.epsilon() }
+}
+
+// A sum that adds no noise of its own, since it keeps what rounding takes from it.
+type FineSum { rounded: F64 = 0.0, lost: F64 = 0.0 }
+
+fn FineSum.add_product(edit self, a: F64, b: F64) {
+  product = a * b
+  sum = @rounded + product
+  added = sum - @rounded
+  @lost += a.mul_add(b, -product) + ((@rounded - (sum - added)) + (product - added))
+  @rounded = sum
+}
+
+// Up to here, an F64 holds every whole number.
+const max_exact = 1 << 53
+
+fn exact_whole(number: F64) -> Int? {
+  whole = try number.to_int(-max_exact, max_exact)
+  if F64(whole) == number { whole } else { none }
+}
+
+fn are_equal_on_paper(weights: [F64], a: [F64], b: [F64]) -> Bool {
+  gap = lead(weights, a, b)
+  gap.value.abs() <= gap.noise
+}
+
+// The score of the candidate that's `at` this position in its query.
+pub data Scored { at: Int, score: Score }
+
+// Puts the highest score first, and passes each tie to `settle`. Each item stands for one of the
+// candidates, scored by `weights`.
+//
+// The same scores always tie. The next score down joins them if it's equal to them all on paper, as
+// 0.3 is to 0.1 + 0.2. Otherwise tuning would take credit for lucky rounding.
+pub fn rank<T: Plain>(
+  edit items: [T],
+  weights: [F64],
+  candidates: [Candidate],
+  scored: fn(T) -> Scored,
+  settle: fn(edit [T]),
+) {
+  items.sort_with((a, b) => scored(a).score.comes_before(scored(b).score))
   var start = 0
   while start < items.size {
     decreases items.size - start
 
-    var end = start + 1, floor = score_of(items[start]).lowest()
-    while end < items.size and score_of(items[end]).highest() >= floor {
-      floor = min(floor, score_of(items[end]).lowest())
-      end += 1
+    var end = end_of_same_score(items, start, scored)
+    while end < items.size and scored(items[start]).score.is_close_above(scored(items[end]).score) {
+      decreases items.size - end
+
+      next_end = end_of_same_score(items, end, scored)
+      if not may_join(items[start..end], items[end..next_end], weights, candidates, scored) {
+        break
+      }
+
+      end = next_end
     }
 
     if end - start > 1 { settle(edit items[start..end]) }
@@ -48,27 +110,41 @@ pub fn rank<T: Plain>(edit items: [T], score_of: fn(T) -> Score, settle: fn(edit
   }
 }
 
-// Puts the highest score first, and has `settle` order each run whose scores all overlap. Unlike
-// `rank`, it never ties two scores through a third, so it suits scores that are about to move
-// apart.
-pub fn rank_directly<T: Plain>(edit items: [T], score_of: fn(T) -> Score, settle: fn(edit [T])) {
-  items.sort_with((a, b) => score_of(a).comes_before(score_of(b)))
-  var start = 0
-  while start < items.size {
-    decreases items.size - start
-
-    var end = start + 1, floor = score_of(items[start]).lowest()
-    while end < items.size and score_of(items[end]).highest() >= floor {
-      floor = max(floor, score_of(items[end]).lowest())
-      end += 1
-    }
-
-    if end - start > 1 { settle(edit items[start..end]) }
-    start = end
-  }
-}
-
-// Of equal values the less noisy goes first, so that a run never ends between them.
+// Of equal values the less noisy goes first, so that the order they came in has no say in a search.
 fn Score.comes_before(self, other: Score) -> Bool {
   @value > other.value or (@value == other.value and @noise < other.noise)
+}
+
+fn end_of_same_score<T: Plain>(items: [T], start: Int, scored: fn(T) -> Scored) -> Int {
+  require 0 <= start < items.size
+
+  claim start < result <= items.size
+
+  value = scored(items[start]).score.value
+  var end = start + 1
+  while end < items.size and scored(items[end]).score.value == value { end += 1 }
+  end
+}
+
+// Scores that are further apart than this can't be equal on paper, so most need no closer look.
+fn Score.is_close_above(self, lower: Score) -> Bool {
+  @value - lower.value <= 4.0 * (@noise + lower.noise)
+}
+
+// Whether each item on either side is equal on paper to a sample from the other. Trying every pair
+// would be too slow for a long tie.
+fn may_join<T: Plain>(
+  upper: [T],
+  lower: [T],
+  weights: [F64],
+  candidates: [Candidate],
+  scored: fn(T) -> Scored,
+) -> Bool {
+  [(upper, lower), (lower, upper)].all(((side, other)) => {
+    // The sample goes by its values, so that the order of the candidates has no say.
+    least =
+      other.min_by(item => candidates[scored(item).at].values[..]) else panic("no side is empty")
+    sample = candidates[scored(least).at].values
+    side.all(item => are_equal_on_paper(weights, candidates[scored(item).at].values, sample))
+  })
 }

@@ -259,10 +259,10 @@ test "a weight too large to gain doesn't hide a modest one that does" {
 
 test "a weight too small to break a tie doesn't hide a larger one that does" {
   faint = query("faint", [(0, [1.0, 0.0]), (1, [1.0, 1e-30])])
-  expect tuned_weight([faint], :free, Options {}) == 3e15
+  expect tuned_weight([faint], :free, Options {}) == 3e14
 
   fainter = query("fainter", [(0, [1.0, 0.0]), (1, [1.0, 1e-114])])
-  expect tuned_weight([fainter], :free, Options {}) == 3e99
+  expect tuned_weight([fainter], :free, Options {}) == 3e98
 }
 
 test "where rounding spoils the best weight, the others are still searched in full" {
@@ -300,6 +300,20 @@ test "a large value that all the candidates share doesn't hide an interval" {
   ]
 
   expect tune(declared, examples, Options { holdout: :percent(0) }).formula.weight("x") == 0.15
+}
+
+test "a date that two candidates share doesn't hide a narrow interval" {
+  examples = window(0.010, 0.011).map(example => {
+    query(example.id, example.candidates.map(each => (each.grade, [1.7e12] + each.values)))
+  })
+
+  declared = [
+    Signal { name: "date", start: 1.0, limit: :frozen },
+    Signal { name: "base", start: 1.0, limit: :frozen },
+    Signal { name: "x" },
+  ]
+
+  expect tune(declared, examples, Options { holdout: :percent(0) }).formula.weight("x") == 0.0105
 }
 
 test "beside a large shared value, every move is a best one and none is missed" (

@@ -1,5 +1,5 @@
 // Checks whole reports as their reader would, by ranking with `Formula.score`. What's equal on
-// paper is worked out in exact decimals, so nothing here shares the package's rule for rounding.
+// paper is worked out in exact decimals.
 import big { Integer }
 import random
 import rankweights { Candidate, Formula, Options, Query, Signal, tune }
@@ -22,14 +22,37 @@ fn on_paper(formula: Formula, candidate: Candidate) -> Integer {
   total
 }
 
-// For each candidate, best first, how many are ahead of it, and its grade. It's none if no ranking
-// has just the right ties, as when another score falls between two that are equal on paper.
+// Whether the gap on paper is so small that it could be rounding in the fractions that differ.
+fn could_be_rounding(formula: Formula, a: Candidate, b: Candidate, gap: Integer) -> Bool {
+  var size = 0.0
+  for i, weight in formula.weights {
+    (x, y) = (a.values[i], b.values[i])
+    if x != y and [weight, x, y].any(number => number != number.round()) {
+      size += weight.abs() * (x.abs() + y.abs())
+    }
+  }
+
+  gap.abs().to_float() is some(units) and units * F64.from_decimal(1, least_exponent) < 4e-16 * size
+}
+
+// For each candidate, best first, how many are ahead of it, and its grade. It's none if the numbers
+// can't tell whether two are equal on paper, or if no ranking has just the right ties, as when
+// another score falls between two that are.
 fn standings(formula: Formula, example: Query) -> List<(Int, u8)>? {
   scores = example.candidates.map(each => (formula.score(each.values), on_paper(formula, each)))
   ahead = scores.map(own => scores.count(other => other.0 > own.0 and other.1 != own.1))
   for i, a in scores {
     for j, b in scores {
       if (ahead[i] == ahead[j]) != (a.0 == b.0 or a.1 == b.1) { return none }
+      if ahead[i] != ahead[j]
+          and could_be_rounding(
+            formula,
+            example.candidates[i],
+            example.candidates[j],
+            a.1.sub(b.1),
+          ) {
+        return none
+      }
     }
   }
 
