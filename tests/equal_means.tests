@@ -1,0 +1,47 @@
+// Formulas whose mean qualities are equal count as equal, however each query's is rounded.
+import rankweights { Allowance, Options, Quality, Query, Signal, tune }
+import /src/helpers { query }
+
+fn allowing(drop_allowance: Allowance?) -> Options {
+  Options { holdout: :percent(0), drop_allowance }
+}
+
+fn short(quality: Quality) -> Text { F64(quality).to_fixed(4) }
+
+// Whatever one of these gains from a weight, the other loses.
+fn mirrored() -> List<Query> {
+  [query("x", [(3, [0.0]), (2, [1.0])]), query("y", [(3, [1.0]), (2, [0.0])])]
+}
+
+test "a signal that makes no difference to the mean is dropped" {
+  report = tune([Signal { name: "b", start: 1.0 }], mirrored(), allowing(each(0, 1)))
+  expect report.drops.map(drop => drop.signal) == ["b"] and "{report.formula}" == "0"
+  expect short(report.training.before) == "0.9567"
+    and report.training.after == report.training.before
+  expect report.suffered.map(loss => "{loss.query} {short(loss.before)} {short(loss.after)}")
+    == ["y 1.0000 0.9567"]
+}
+
+test "a signal that makes no difference to the mean doesn't move" {
+  report = tune([Signal { name: "b" }], mirrored(), Options { ..allowing(none), min_gain: 0 })
+  expect report.steps.is_empty() and report.suffered.is_empty()
+}
+
+test "of two drops that leave the same mean, the one declared last is made" {
+  declared = [
+    Signal { name: "title", start: 1.0, limit: :frozen },
+    Signal { name: "a" },
+    Signal { name: "b" },
+  ]
+
+  examples = [
+    query("x", [(3, [1.0, 0.0, 0.0]), (2, [1.0, 0.0, 1.0])]),
+    query("y", [(3, [1.0, 0.0, 1.0]), (2, [1.0, 0.0, 0.0])]),
+    query("a1", [(0, [1.0, 0.0, 0.0]), (1, [1.0, 1.0, 0.0])]),
+    query("b1", [(0, [1.0, 0.0, 0.0]), (1, [1.0, 0.0, 1.0])]),
+  ]
+
+  report = tune(declared, examples, allowing(0.05))
+  expect report.drops.map(drop => "{drop.signal} {short(drop.quality)}") == ["b 0.9322"]
+  expect report.suffered.is_empty()
+}
