@@ -1,6 +1,8 @@
 // Formulas whose mean qualities are equal count as equal, however each query's is rounded.
 import rankweights { Allowance, Options, Quality, Query, Signal, tune }
-import /src/helpers { query }
+import /src/helpers {
+  SmallCutoff, SmallRows, SmallSignal, SmallTable, queries_of, query, signals_of,
+}
 
 fn allowing(drop_allowance: Allowance?) -> Options {
   Options { holdout: :percent(0), drop_allowance }
@@ -44,4 +46,34 @@ test "of two drops that leave the same mean, the one declared last is made" {
   report = tune(declared, examples, allowing(0.05))
   expect report.drops.map(drop => "{drop.signal} {short(drop.quality)}") == ["b 0.9322"]
   expect report.suffered.is_empty()
+}
+
+// Only one signal sets these candidates apart, and each has each grade in turn, at some scale. So
+// the queries' mean quality is the same for every formula.
+fn neutral(rows: SmallRows, signal: Int) -> List<Query> {
+  List.filled_by(rows.size, turn => {
+    query("neutral {signal} {turn}", List.filled_by(rows.size, c => {
+      grade = rows[(c + turn) % rows.size].grade * u8(1 + 12 * turn)
+      (grade, List.filled_by(3, i => if i == signal { F64(rows[c].values[i]) } else { 0.0 }))
+    }))
+  })
+}
+
+test "queries whose mean is the same for every formula change no move and no drop" (
+  small: SmallTable,
+  declared: [SmallSignal; 3],
+  rows: SmallRows,
+  cutoff: SmallCutoff,
+  allows_all: Bool,
+) {
+  examples = queries_of(small) + [query("tied", [(0, [0.0, 0.0, 0.0]), (1, [0.0, 0.0, 0.0])])]
+  options = Options { ..allowing(if allows_all { 1 } else { 0 }), cutoff, min_gain: 0 }
+  plain = tune(signals_of(declared), examples, options)
+  padded = tune(signals_of(declared), examples + [0, 1, 2].flat_map(i => neutral(rows, i)), options)
+
+  expect padded.steps.map(step => (step.signal, step.to))
+    == plain.steps.map(step => (step.signal, step.to))
+  expect padded.drops.map(drop => drop.signal) == plain.drops.map(drop => drop.signal)
+  expect (padded.training.after - padded.training.before).units.sign()
+    == (plain.training.after - plain.training.before).units.sign()
 }

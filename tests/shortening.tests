@@ -6,13 +6,16 @@ import /src/helpers {
 }
 import /src/model
 
-// The sum of the queries' qualities in billionths, as a call with no rounds reports them.
-fn measured(weights: [F64], training: [Query], cutoff: Int) -> Int {
+// The mean quality that a call with no rounds reports.
+fn reported(weights: [F64], training: [Query], cutoff: Int) -> Quality {
   fixed = List.filled_by(weights.size, i => Signal { name: "s{i}", start: weights[i] })
   report = tune(fixed, training, Options { holdout: :percent(0), cutoff, max_rounds: 0 })
   expect F64(report.training.after).is_near(model.mean_quality(weights, training, cutoff), 1e-8)
-  report.training.outcomes.sum(outcome => outcome.after.units)
+  report.training.after
 }
+
+// The model's means are floats, so equal ones may differ in their last places.
+fn is_below(mean: F64, other: F64) -> Bool { mean < other - 1e-13 }
 
 fn without(weights: [F64], gone: [Int]) -> List<F64> {
   List.filled_by(weights.size, i => if gone.has(i) { 0.0 } else { weights[i] })
@@ -26,20 +29,22 @@ fn model_drops(
   cutoff: Int,
   allowance: Allowance,
 ) -> List<Int> {
-  reached = measured(tuned, training, cutoff)
+  reached = model.mean_quality(tuned, training, cutoff)
   var gone = List<Int>()
   loop {
     offers = List
       .filled_by(declared.size, i => i)
       .filter(i => declared[i].limit != :frozen and tuned[i] != 0.0 and not gone.has(i))
-      .map(i => (measured(without(tuned, gone + [i]), training, cutoff), i))
-    (left, next) = offers.sorted().last() else break
-    if reached - left > allowance.units * training.size { break }
+      .map(i => (model.mean_quality(without(tuned, gone + [i]), training, cutoff), i))
+    (left, _) = offers.sorted().last() else break
+    if is_below(left, reached - F64(allowance)) { break }
+    (_, next) =
+      offers.last_where(offer => not is_below(offer.0, left)) else panic("the best is there")
     gone.push(next)
   }
 
-  start = measured(declared.map(signal => signal.start), training, cutoff)
-  while measured(without(tuned, gone), training, cutoff) < start {
+  start = model.mean_quality(declared.map(signal => signal.start), training, cutoff)
+  while is_below(model.mean_quality(without(tuned, gone), training, cutoff), start) {
     _ = gone.pop() else panic("tuning never ends below the start")
   }
 
@@ -60,11 +65,10 @@ fn expect_true_drops(
 
   expect found.formula.weights == without(tuned, gone)
   expect found.drops == List.filled_by(gone.size, i => {
-    left = measured(without(tuned, gone[..i + 1]), training, options.cutoff)
     Drop {
       signal: declared[gone[i]].name,
       weight: tuned[gone[i]],
-      quality: Quality.units(left / training.size),
+      quality: reported(without(tuned, gone[..i + 1]), training, options.cutoff),
     }
   })
 
