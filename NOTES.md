@@ -27,6 +27,8 @@
 12. Dropping never costs more training quality than I allowed, over all of the drops together.
 13. Only the queries that a formula was tuned on have a say in what's dropped from it.
 14. Without an allowance, nothing is dropped.
+15. No weight moves unless mean training quality really rises. Equal means count as equal in choosing
+    and making moves, between drops, against the allowance and against the starting weights.
 
 ## Other rules
 - Ranking quality is NDCG over the top 10, or another cutoff, with the grade itself as the gain. A
@@ -78,15 +80,11 @@
 - Of several faults of one kind in the folds, a refusal names the first that's met in reading the
   lists. Of several queries in no list, it names the first that was given.
 - The gain and each end of its interval are rounded to the nearest billionth, and the verdict goes by
-  those numbers. The means before and after are rounded down, as a side's are, so the gain can be a
-  billionth from their difference.
+  those numbers. The means before and after are taken before any rounding, as a side's are, while the
+  gain comes from each query's rounded qualities. So it can be two billionths from their difference.
 - If the drops that the allowance covers would end below the starting weights' training quality, the
   last ones are undone, as few as it takes to keep rule 1. A drop that dips below it stands if later
   ones make that up, as when two signals cancel. A fold goes by its own training queries here too.
 - The allowance counts from the quality that tuning reached, so a drop that raises quality leaves
   more for later ones. `min_gain` has no say in a drop.
-- Drops are compared, with each other and with the allowance, by the sum of the queries' qualities,
-  each in whole billionths, as moves are. Where changes to different queries only add up to the same
-  by coincidence, rounding can set the sums apart. The higher sum then goes first, whichever signal
-  was declared last, and a drop that's over the allowance by just that rounding isn't made.
 - Every signal can be dropped if none is frozen, which leaves the formula "0".

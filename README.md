@@ -109,6 +109,15 @@ times a whole value, each up to 2^53, is exact and adds nothing to that size. Th
   that are equal on paper may not tie if a third candidate, which isn't equal to both, has either score
   or one between them.
 
+Mean qualities count as equal if they're within 1e-14, in choosing moves and drops, and against
+`min_gain`, the allowance and your starting weights. So a real difference that small is overlooked.
+Equal means may go unrecognized past place 8,190, or where one tie covers hundreds of places within the
+cutoff. And about one time in a million, a drop that's just as good as the start would be shown a
+billionth below it, and is undone for that.
+
+The report rounds each quality and each mean to nine places. A query got worse if its rounded quality
+fell, so a loss of under a billionth may not be listed.
+
 ## Dropping signals
 Give `drop_allowance` to trade a little quality for a shorter formula. When tuning ends, converged or
 not, signals are dropped one at a time. A drop sets one weight to zero and changes no other. Here are
@@ -230,13 +239,11 @@ and 550 MB. With 150 queries of 100 candidates they take under a second.
 ## What's proved
 These hold for every call of `tune` that ends without a panic. "Quality" here is the package's own
 measure. That it's NDCG by the formula's own scores, averaged over the orders of any ties, is only
-tested, and it has a known fault (REVIEWS.md):
-- Each query's quality is rounded to nine places, so two equally good formulas can count as unequal.
-  A drop that costs nothing may then not be made, or the wrong one of two equal drops may go first.
-
-By that measure:
-- Training quality with the final weights is no lower than with the starting ones. That holds because
-  each move and each drop is measured before it's kept.
+tested. Means within 1e-14 count as equal throughout.
+- Training quality with the final weights is no lower than with the starting ones, and
+  `training.after` is never below `training.before`. That holds because each move and each drop is
+  measured before it's kept.
+- If the search moves any weight, it ends with a higher mean training quality than it started with.
 - A helpful signal's weight isn't negative, a harmful one's isn't positive, and a frozen one is
   exactly as it was given.
 - Each of your queries whose grades differ goes whole to one side, and the sides hold nothing else.
@@ -246,9 +253,9 @@ By that measure:
 - The weights, the steps and the drops are worked out from the training side alone. `training`
   reports that side, `held_out` reports the other, and no id is in both.
 - A query's `before` and `after` are the quality of its own candidates, at your cutoff, with your
-  starting weights and with the final ones. A side's `before` and `after` are their means, rounded
-  down to nine places.
-- `suffered` has each query whose quality fell, and no other. Each lists as many of that query's own
+  starting weights and with the final ones. A side's `before` and `after` are their means. Each is
+  rounded to nine places by itself.
+- `suffered` has each query whose rounded quality fell, and no other. Each lists as many of its own
   candidates as the cutoff counts. That they're the top ones, and which of them tie, is only tested.
 - If `converged` is true, then before any drops the search could find no further move that gains more
   than `min_gain`, with your limits, cutoff and digits. That it overlooks no move is only tested.
@@ -272,8 +279,8 @@ By that measure:
   formula's, run on just the training queries outside that fold. They keep your sign limits and frozen
   weights.
 - A cross-validated query's `before` and `after` are the quality of its own candidates, with your
-  starting weights and with its own fold's. The overall `before` and `after` are their means, rounded
-  down, and the cross-validated `suffered` has each query whose quality fell, and no other.
+  starting weights and with its own fold's. The overall `before` and `after` are their means, and the
+  cross-validated `suffered` has each query whose rounded quality fell, and no other.
 
 ## What's only tested
 - That the quality which is measured and reported is the mean NDCG over every order of a query's
@@ -293,7 +300,8 @@ By that measure:
 - The defaults, the size and stability of the held-out share, the order of `suffered`, the names in a
   formula, `weight` and `score`, and the printed page.
 - That no query is listed twice in `suffered` or `skipped`.
-- That rankings which are equally good by coincidence get exactly the same quality (NOTES.md).
+- That rankings which are equally good by coincidence get exactly the same quality (NOTES.md), and
+  that equal means come out within 1e-14.
 - That a fold's formula is what a separate call of `tune` gives on the other folds' queries, and that
   giving `folds` changes nothing else in the report.
 - That dealt folds differ in size by one at most, and depend only on the training ids and the seed.

@@ -70,11 +70,22 @@ pub fn tune(signals: [Signal], queries: [Query], options: Options = Options {}) 
   // The limits are kept.
   claim if succeeds { ascent.keeps_limits(signals, result.formula.weights) }
 
-  // Training quality doesn't fall, either as it's reported or when it's measured afresh.
+  // Training quality doesn't fall, either as it's reported or when it's measured afresh. Here and
+  // below, means that are within 10 points, which is 1e-14, count as equal.
   claim if succeeds { result.training.after >= result.training.before }
   claim if succeeds and holdout.split(queries, options.holdout, options.seed) returns divided {
     ndcg.total_points(result.formula.weights, divided.training, options.cutoff)
       >= ndcg.total_points(ascent.starts(signals), divided.training, options.cutoff)
+        - 10 * divided.training.size
+  }
+
+  // Tuning only moves weights if that really raises training quality.
+  claim if succeeds and holdout.split(queries, options.holdout, options.seed) returns divided {
+    reached = ascent.ascend(signals, divided.training, options)
+    (result.steps.is_empty() and identical(reached.weights, result.start.weights))
+      or ndcg.total_points(reached.weights, divided.training, options.cutoff)
+        > ndcg.total_points(result.start.weights, divided.training, options.cutoff)
+          + 10 * divided.training.size
   }
 
   // No query is on both sides, and the weights come from the training side alone.
@@ -117,7 +128,7 @@ pub fn tune(signals: [Signal], queries: [Query], options: Options = Options {}) 
       reached = ascent.ascend(signals, divided.training, options)
       ndcg.total_points(reached.weights, divided.training, options.cutoff)
           - ndcg.total_points(result.formula.weights, divided.training, options.cutoff)
-        <= allowed.units * divided.training.size
+        <= (allowed.units * 1_000_000 + 10) * divided.training.size
     }
   }
 
@@ -157,15 +168,22 @@ pub fn tune(signals: [Signal], queries: [Query], options: Options = Options {}) 
     every query in queries {
       every outcome in result.training.outcomes + result.evaluated() {
         if outcome.query == query.id {
-          outcome.before.units == ndcg.points(result.start.weights, query, options.cutoff)
-            and outcome.after.units == ndcg.points(result.formula.weights, query, options.cutoff)
+          outcome.before == ndcg.quality(result.start.weights, query, options.cutoff)
+            and outcome.after == ndcg.quality(result.formula.weights, query, options.cutoff)
         }
       }
     }
   }
 
-  claim if succeeds { result.training.has_true_means() }
-  claim if succeeds and result.held_out is some(evaluation) { evaluation.has_true_means() }
+  claim if succeeds and holdout.split(queries, options.holdout, options.seed) returns divided {
+    (start, final) = (result.start.weights, result.formula.weights)
+    result.training.before == ndcg.mean_quality(start, divided.training, options.cutoff)
+      and result.training.after == ndcg.mean_quality(final, divided.training, options.cutoff)
+      and (if result.held_out is some(evaluation) {
+        evaluation.before == ndcg.mean_quality(start, divided.held_out, options.cutoff)
+          and evaluation.after == ndcg.mean_quality(final, divided.held_out, options.cutoff)
+      })
+  }
 
   // The queries that suffered are exactly those whose quality fell.
   claim if succeeds { result.lists_exactly_its_losses() }
@@ -173,8 +191,8 @@ pub fn tune(signals: [Signal], queries: [Query], options: Options = Options {}) 
     every query in queries {
       if query.is_informative() {
         (any setback in result.suffered { setback.query == query.id })
-          == (ndcg.points(result.formula.weights, query, options.cutoff)
-            < ndcg.points(result.start.weights, query, options.cutoff))
+          == (ndcg.quality(result.formula.weights, query, options.cutoff)
+            < ndcg.quality(result.start.weights, query, options.cutoff))
       }
     }
   }
@@ -243,15 +261,18 @@ pub fn tune(signals: [Signal], queries: [Query], options: Options = Options {}) 
     if result.cross_validation is some(found) {
       every i, query in divided.training {
         outcome = found.outcomes[i]
-        outcome.before.units == ndcg.points(result.start.weights, query, options.cutoff)
-          and outcome.after.units
-            == ndcg.points(found.folds[outcome.fold - 1].formula.weights, query, options.cutoff)
+        outcome.before == ndcg.quality(result.start.weights, query, options.cutoff)
+          and outcome.after
+            == ndcg.quality(found.folds[outcome.fold - 1].formula.weights, query, options.cutoff)
       }
     }
   }
 
-  claim if succeeds and result.cross_validation is some(found) {
-    found.has_true_means() and found.lists_exactly_its_losses()
+  claim if succeeds and holdout.split(queries, options.holdout, options.seed) returns divided {
+    if result.cross_validation is some(found) {
+      found.has_true_means(result.start.weights, divided.training, options.cutoff)
+        and found.lists_exactly_its_losses()
+    }
   }
 
   names = signals.map(signal => signal.name)

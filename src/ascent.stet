@@ -31,11 +31,11 @@ pub spec fn are_settled(
   training: [Query],
   options: Options,
 ) -> Bool {
-  to_beat =
-    ndcg.total_points(weights, training, options.cutoff) + options.min_gain.units * training.size
+  to_beat = ndcg.total_points(weights, training, options.cutoff)
+    + (options.min_gain.units * ndcg.points_per_billionth + ndcg.slack) * training.size
   every i, signal in signals {
     if i < count and signal.limit != :frozen {
-      Int.min_value() <= to_beat <= Int.max_value()
+      i128.min_value() <= to_beat <= i128.max_value()
         and line_search.find_move(
           weights, i, signal.limit, training, options.cutoff, options.digits, to_beat,
         ) is none
@@ -47,8 +47,12 @@ pub fn ascend(signals: [Signal], training: [Query], options: Options) -> Ascent 
   require not training.is_empty(), signals.all(signal => signal.allows(signal.start))
 
   claim keeps_limits(signals, result.weights)
+
+  // Quality rises by more than rounding could explain, once for each step.
   claim ndcg.total_points(result.weights, training, options.cutoff)
     >= ndcg.total_points(starts(signals), training, options.cutoff)
+      + result.steps.size * (ndcg.slack * training.size + 1)
+  claim if result.steps.is_empty() { identical(result.weights, starts(signals)) }
 
   claim if result.converged {
     are_settled(signals.size, signals, result.weights, training, options)
@@ -61,14 +65,14 @@ pub fn ascend(signals: [Signal], training: [Query], options: Options) -> Ascent 
     steps_before = steps.size
     for i, signal in signals {
       invariant points == ndcg.total_points(weights, training, options.cutoff)
-        and points >= start_points
+        and points >= start_points + steps.size * (ndcg.slack * training.size + 1)
       invariant steps.size >= steps_before
       invariant if steps.size == steps_before {
         are_settled(i, signals, weights, training, options)
       }
 
       if signal.limit == :frozen { continue }
-      to_beat = points + options.min_gain.units * training.size
+      to_beat = points + ndcg.total_of(options.min_gain, training.size) + ndcg.slack * training.size
       move = line_search.find_move(
         weights, i, signal.limit, training, options.cutoff, options.digits, to_beat,
       ) else continue

@@ -3,7 +3,7 @@ import ./ascent
 import ./estimate { Estimate }
 import ./folds { Division }
 import ./formula { Formula }
-import ./ndcg { Quality }
+import ./ndcg { Cutoff, Quality }
 import ./options { Options }
 import ./queries { Query }
 import ./shortening
@@ -56,10 +56,19 @@ pub spec fn CrossValidation.lists_exactly_its_losses(self) -> Bool {
   }) and every loss in @suffered { loss.after < loss.before and @outcomes.has(loss) }
 }
 
-pub spec fn CrossValidation.has_true_means(self) -> Bool {
-  not @outcomes.is_empty()
-    and @before.units == @outcomes.sum(outcome => outcome.before.units) / @outcomes.size
-    and @after.units == @outcomes.sum(outcome => outcome.after.units) / @outcomes.size
+// The means are taken before each query's quality is rounded.
+pub spec fn CrossValidation.has_true_means(
+  self,
+  start: [F64],
+  training: [Query],
+  cutoff: Cutoff,
+) -> Bool {
+  total = range_list(0, training.size).sum(i => {
+    ndcg.points(@folds[@outcomes[i].fold - 1].formula.weights, training[i], cutoff)
+  })
+
+  @before == ndcg.mean_quality(start, training, cutoff)
+    and ndcg.is_nearest(@after, total, training.size)
 }
 
 // The training queries that aren't in this fold.
@@ -95,12 +104,12 @@ pub fn cross_validate(
 
   claim every i, query in training {
     outcome = result.outcomes[i]
-    outcome.before.units == ndcg.points(ascent.starts(signals), query, options.cutoff)
-      and outcome.after.units
-        == ndcg.points(result.folds[outcome.fold - 1].formula.weights, query, options.cutoff)
+    outcome.before == ndcg.quality(ascent.starts(signals), query, options.cutoff)
+      and outcome.after
+        == ndcg.quality(result.folds[outcome.fold - 1].formula.weights, query, options.cutoff)
   }
 
-  claim result.has_true_means()
+  claim result.has_true_means(ascent.starts(signals), training, options.cutoff)
   claim result.lists_exactly_its_losses()
 
   tuned =
@@ -112,9 +121,13 @@ pub fn cross_validate(
     FoldOutcome {
       query: query.id,
       fold,
-      before: Quality.units(ndcg.points(start, query, options.cutoff)),
-      after: Quality.units(ndcg.points(tuned[fold - 1].formula.weights, query, options.cutoff)),
+      before: ndcg.quality(start, query, options.cutoff),
+      after: ndcg.quality(tuned[fold - 1].formula.weights, query, options.cutoff),
     }
+  })
+
+  points_after = List.filled_by(training.size, i => {
+    i128(ndcg.points(tuned[outcomes[i].fold - 1].formula.weights, training[i], options.cutoff))
   })
 
   var suffered = outcomes.filter(outcome => outcome.after < outcome.before)
@@ -126,8 +139,8 @@ pub fn cross_validate(
 
   CrossValidation {
     folds: tuned,
-    before: ndcg.mean(outcomes.sum(outcome => outcome.before.units), outcomes.size),
-    after: ndcg.mean(outcomes.sum(outcome => outcome.after.units), outcomes.size),
+    before: ndcg.mean_quality(start, training, options.cutoff),
+    after: ndcg.mean(points_after.sum(), training.size),
     outcomes,
     suffered,
     estimate: estimate.of_changes(outcomes.map(outcome => outcome.change())),

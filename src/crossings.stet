@@ -2,7 +2,7 @@
 //
 // Each candidate's score is then a straight line, and the ranking only changes where two lines
 // cross.
-import ./ndcg { Cutoff, Worth, Yardstick }
+import ./ndcg { Cutoff, Earnings, Worth, Yardstick }
 import ./queries { Query }
 import ./readable
 import ./scores { Score, Scored }
@@ -46,7 +46,7 @@ fn Standings.new(lines: [Line], take rivals_above: List<Int>) -> Standings {
 }
 
 // Follows a crossing, and returns how much more the lines of that worth now earn.
-fn Standings.shift(edit self, crossing: Crossing, worth: Worth, yardstick: Yardstick) -> i128 {
+fn Standings.shift(edit self, crossing: Crossing, worth: Worth, yardstick: Yardstick) -> Earnings {
   count = @rivals_above[crossing.line]
   @rivals_above[crossing.line] += crossing.step
 
@@ -59,7 +59,7 @@ fn Standings.shift(edit self, crossing: Crossing, worth: Worth, yardstick: Yards
   }
 
   counts[nth] += crossing.step
-  yardstick.gain(worth, nth + counts[nth]) - yardstick.gain(worth, nth + count)
+  yardstick.gain(worth, nth + counts[nth]).minus(yardstick.gain(worth, nth + count))
 }
 
 // No weight is taken near a change, so the profile only has one where the quality really differs.
@@ -74,8 +74,8 @@ pub fn profile(
   var others = copy weights
   others[signal] = 0.0
   lines = contenders(ranked_lines(others, signal, direction, query), cutoff)
-  var gain = i128(0)
-  for place, line in lines { gain += yardstick.gain(line.worth, place) }
+  var gain = Earnings {}
+  for place, line in lines { gain.add(yardstick.gain(line.worth, place)) }
   first_points = yardstick.points(gain)
 
   var crossings = List<Crossing>(), rivals_above = List<Int>()
@@ -92,12 +92,12 @@ pub fn profile(
   for together in crossings.chunks_by(crossing => crossing.at) {
     gain_before = gain
     for crossing in together {
-      gain += standings.shift(crossing, lines[crossing.line].worth, yardstick)
+      gain.add(standings.shift(crossing, lines[crossing.line].worth, yardstick))
     }
 
     if gain == gain_before { continue }
     next_points = yardstick.points(gain)
-    if next_points == points { continue }
+    if ndcg.are_equal(next_points, points) { continue }
     changes.push(Change { at: together[0].at, points: next_points - points })
     points = next_points
   }
@@ -123,10 +123,11 @@ fn Profile.without_idle_meetings(self, tied_points: fn(F64) -> Int?) -> Profile 
     rest = rest[count..]
     net = meeting.sum(change => change.points)
     points += net
-    is_idle = net == 0
+    is_idle = ndcg.are_equal(points, points - net)
       and meeting[count - 1].at.is_finite()
       and readable.roundest(first.at, meeting[count - 1].at, 15) is some(distance)
-      and tied_points(distance) == points
+      and tied_points(distance) is some(tied)
+      and ndcg.are_equal(tied, points)
     if not is_idle { changes.extend(meeting) }
   }
 
@@ -140,7 +141,8 @@ pub fn is_on_crossing(weights: [F64], signal: Int, query: Query, cutoff: Cutoff)
   direction = if weights[signal] > 0.0 { Direction.up } else { :down }
   found = profile(weights, signal, direction, query, cutoff)
   passed = found.changes.filter(change => change.at < weights[signal].abs())
-  ndcg.points(weights, query, cutoff) != found.first_points + passed.sum(change => change.points)
+  promised = found.first_points + passed.sum(change => change.points)
+  not ndcg.are_equal(ndcg.points(weights, query, cutoff), promised)
 }
 
 // Whether two candidates tie because they cross at this weight, and not just through rounding.

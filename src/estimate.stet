@@ -14,7 +14,7 @@ const min_queries = 10
 // The mean change in quality, and the interval of two standard errors to each side of it.
 pub data Estimate { gain: Quality, low: Quality, high: Quality, verdict: Verdict }
 
-// Each change is one query's, in points.
+// Each change is one query's, in billionths.
 pub fn of_changes(changes: [Int]) -> Estimate {
   require changes.size >= 2
 
@@ -49,8 +49,8 @@ fn standard_error(changes: [Int]) -> F64 {
   (F64(spread) / (count - 1.0)).sqrt() / count
 }
 
-fn nearest(points: F64) -> Quality {
-  Quality.units(points.round().to_int() else panic("a change in quality is at most 1"))
+fn nearest(billionths: F64) -> Quality {
+  Quality.units(billionths.round().to_int() else panic("a change in quality is at most 1"))
 }
 
 fn verdict_on(query_count: Int, low: Quality, high: Quality) -> Verdict {

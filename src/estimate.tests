@@ -1,4 +1,4 @@
-const full = ndcg.full_points
+const full = 1_000_000_000
 
 test "the interval is two standard errors to each side, by the sample's deviation" {
   // The deviation of 0.1 and 0.3 is 0.1 times the root of 2, so the standard error is 0.1.

@@ -8,10 +8,10 @@ import ./scores
 import ./signals { Limit, max_magnitude }
 
 // A weight, and the total points that the queries get with it, or are expected to.
-pub data Proposal { weight: F64, points: Int }
+pub data Proposal { weight: F64, points: i128 }
 
 // Between these two distances from zero, the queries get this many points in total.
-type Interval { low: F64, high: F64, points: Int }
+type Interval { low: F64, high: F64, points: i128 }
 
 // The powers of ten from the smallest F64 up to max_magnitude.
 const min_exponent = -323
@@ -26,7 +26,7 @@ pub fn find_move(
   queries: [Query],
   cutoff: Cutoff,
   digits: Digits,
-  to_beat: Int,
+  to_beat: i128,
 ) -> Proposal? {
   require limit != :frozen
 
@@ -57,7 +57,7 @@ fn best_move(
   queries: [Query],
   cutoff: Cutoff,
   digits: Digits,
-  to_beat: Int,
+  to_beat: i128,
   cuts: [F64],
 ) -> Proposal? {
   require limit != :frozen
@@ -73,15 +73,24 @@ fn best_move(
   proposal = best_weight(weights, signal, limit, queries, cutoff, digits, cuts)
   if proposal.points <= to_beat { return none }
   points = points_with(weights, signal, proposal.weight, queries, cutoff)
-  if points >= proposal.points { return Proposal { ..proposal, points } }
+  if points > to_beat and not ndcg.beats(proposal.points, points, queries.size) {
+    return Proposal { ..proposal, points }
+  }
 
   // That weight is so large or so small that it falls short, so other sizes get their turn.
   zero = Proposal { weight: 0.0, points: points_with(weights, signal, 0.0, queries, cutoff) }
-  var best = if points > zero.points { Proposal { ..proposal, points } } else { zero }
+  var best = if ndcg.beats(points, zero.points, queries.size) {
+    Proposal { ..proposal, points }
+  } else {
+    zero
+  }
+
   for hope in best_of_each_size(weights, signal, limit, queries, cutoff, digits, cuts) {
-    if hope.points <= max(best.points, to_beat) { break }
+    if hope.points <= to_beat or not ndcg.beats(hope.points, best.points, queries.size) { break }
     measured = points_with(weights, signal, hope.weight, queries, cutoff)
-    if measured > best.points { best = Proposal { ..hope, points: measured } }
+    if ndcg.beats(measured, best.points, queries.size) {
+      best = Proposal { ..hope, points: measured }
+    }
   }
 
   if best.points > to_beat { best } else { none }
@@ -92,7 +101,7 @@ spec fn keeps_sign(limit: Limit, weight: F64) -> Bool {
 }
 
 // The total points that the queries get if one weight is changed.
-fn points_with(weights: [F64], signal: Int, weight: F64, queries: [Query], cutoff: Cutoff) -> Int {
+fn points_with(weights: [F64], signal: Int, weight: F64, queries: [Query], cutoff: Cutoff) -> i128 {
   var trial = copy weights
   trial[signal] = weight
   ndcg.total_points(trial, queries, cutoff)
@@ -118,10 +127,10 @@ fn best_weight(
   for direction in Direction.all {
     if not may_go(limit, direction) { continue }
     for interval in intervals(weights, signal, direction, queries, cutoff, cuts) {
-      if interval.points < best.points { continue }
+      if ndcg.beats(best.points, interval.points, queries.size) { continue }
       weight = interval.readable_weight(direction, digits) else continue
       is_nearer = best.weight != 0.0 and (weight - current).abs() < (best.weight - current).abs()
-      if interval.points > best.points or is_nearer {
+      if ndcg.beats(interval.points, best.points, queries.size) or is_nearer {
         best = Proposal { weight, points: interval.points }
       }
     }
@@ -151,7 +160,17 @@ fn best_of_each_size(
     for exponent in lowest..=max_exponent {
       // The ranges overlap, so that each power of ten is well inside one.
       (low, high) = (F64.from_decimal(5, exponent - 1), F64.from_decimal(10, exponent))
-      if best_between(all, low, high, direction, digits) is some(hope) { found.push(hope) }
+      if best_between(all, low, high, direction, digits, queries.size) is some(hope) {
+        found.push(hope)
+      }
+    }
+  }
+
+  // Promises that count as equal are made the same, so that only their sizes order them.
+  found.sort_by(hope => -hope.points)
+  for i in 1..found.size {
+    if not ndcg.beats(found[i - 1].points, found[i].points, queries.size) {
+      found[i].points = found[i - 1].points
     }
   }
 
@@ -181,13 +200,17 @@ fn best_between(
   high: F64,
   direction: Direction,
   digits: Digits,
+  query_count: Int,
 ) -> Proposal? {
   claim if result is some(hope) { is_toward(direction, hope.weight) }
 
   var best: Proposal? = none
   for interval in all[all.partition_point(each => each.high <= low)..] {
     if interval.low >= high { break }
-    if best is some(known) and known.points >= interval.points { continue }
+    if best is some(known) and not ndcg.beats(interval.points, known.points, query_count) {
+      continue
+    }
+
     part = Interval { ..interval, low: max(interval.low, low), high: min(interval.high, high) }
     weight = part.readable_weight(direction, digits) else continue
     best = Proposal { weight, points: interval.points }
@@ -214,7 +237,7 @@ fn intervals(
   profiles =
     parallel.map(queries, query => { crossings.profile(weights, signal, direction, query, cutoff) })
 
-  var points = 0, changes = List<Change>()
+  var points = i128(0), changes = List<Change>()
   for profile in take profiles {
     points += profile.first_points
     changes.extend(profile.changes)

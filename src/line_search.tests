@@ -131,7 +131,8 @@ test "no weight that the limit allows beats the proposal" (
   move =
     find_move(weights, signal, limit, examples, cutoff, 6, -1) else panic("any weight beats -1")
   weights[signal] = move.weight
-  expect ndcg.total_points(weights, examples, cutoff) == proposal.points
+  expect (ndcg.total_points(weights, examples, cutoff) - proposal.points).abs()
+    <= ndcg.slack * examples.size
 }
 
 // Generated tables are small. These queries are long enough for most candidates to be dropped as
@@ -160,7 +161,11 @@ test "on longer queries, the proposal is as good as it says and no round weight 
   for exponent in -7..=6 {
     for digit in -9..=9 {
       weights[signal] = F64.from_decimal(digit, exponent)
-      expect ndcg.total_points(weights, examples, cutoff) <= proposal.points
+      expect not ndcg.beats(
+        ndcg.total_points(weights, examples, cutoff),
+        proposal.points,
+        examples.size,
+      )
     }
   }
 }

@@ -41,7 +41,7 @@ fn plain_dcg(grades: [u8], cutoff: Cutoff) -> F64 {
 test "points agree with the formula for NDCG" (grades: List<u8>, cutoff: Cutoff) {
   if not ranked(grades).is_informative() { return }
   expected = plain_dcg(grades, cutoff) / plain_dcg(grades.sorted().reversed(), cutoff)
-  expect (ndcg_of(grades, cutoff) - expected).abs() < 1e-8
+  expect (ndcg_of(grades, cutoff) - expected).abs() < 1e-14
 }
 
 // A query whose only relevant candidates are in these places, which count from 1.
@@ -78,4 +78,15 @@ test "a tie of up to 40 shares its grades exactly" {
   size = each(2..=40)
   tied = query("q", List.filled_by(size, i => (u8(Int(i == 0)), List.filled(1, 0.0))))
   expect ranking([1.0], tied).sum(entry => entry.worth) == worth_of(1)
+}
+
+test "qualities that are equal by a law of logarithms count as equal" {
+  // As log2(6) is 1 + log2(3), fifth place alone is worth second place out of the top two.
+  alone = points([1.0], with_grades_at(6, [(5, 1)]), 5)
+  expect are_equal(alone, points([1.0], with_grades_at(6, [(2, 1), (6, 1)]), 5))
+}
+
+test "a mean is rounded to the nearest billionth, and equal ones that are halfway round alike" {
+  expect mean(full_points, 3) == 0.333_333_333 and mean(2 * full_points, 3) == 0.666_666_667
+  expect mean(full_points + each(-2048, 0, 2048), 1024) == 0.000_976_563
 }

@@ -1,4 +1,5 @@
 // Compares the starting weights with the tuned ones, query by query.
+import parallel
 import ./ndcg { Cutoff, Quality }
 import ./queries { Candidate, Query }
 
@@ -7,12 +8,6 @@ pub data Outcome { query: Text, before: Quality, after: Quality }
 
 // The mean quality of some queries, and the outcome for each, in the order that they were given.
 pub data Results { before: Quality, after: Quality, outcomes: List<Outcome> }
-
-pub spec fn Results.has_true_means(self) -> Bool {
-  not @outcomes.is_empty()
-    and @before.units == @outcomes.sum(outcome => outcome.before.units) / @outcomes.size
-    and @after.units == @outcomes.sum(outcome => outcome.after.units) / @outcomes.size
-}
 
 pub spec fn are_for(outcomes: [Outcome], queries: [Query]) -> Bool {
   outcomes.size == queries.size and every i, query in queries { outcomes[i].query == query.id }
@@ -59,26 +54,23 @@ pub data Comparison { start: List<F64>, tuned: List<F64>, cutoff: Cutoff }
 pub fn Comparison.results(self, queries: [Query]) -> Results {
   require not queries.is_empty()
 
-  claim result.before.units == ndcg.total_points(@start, queries, @cutoff) / queries.size
-  claim result.after.units == ndcg.total_points(@tuned, queries, @cutoff) / queries.size
+  claim result.before == ndcg.mean_quality(@start, queries, @cutoff)
+  claim result.after == ndcg.mean_quality(@tuned, queries, @cutoff)
   claim result.outcomes.size == queries.size
-  claim result.has_true_means()
   claim every i, query in queries {
     result.outcomes[i].query == query.id
-      and result.outcomes[i].before.units == ndcg.points(@start, query, @cutoff)
-      and result.outcomes[i].after.units == ndcg.points(@tuned, query, @cutoff)
+      and result.outcomes[i].before == ndcg.quality(@start, query, @cutoff)
+      and result.outcomes[i].after == ndcg.quality(@tuned, query, @cutoff)
   }
 
-  before = ndcg.points_of_each(@start, queries, @cutoff)
-  after = ndcg.points_of_each(@tuned, queries, @cutoff)
   Results {
-    before: ndcg.mean(ndcg.total_points(@start, queries, @cutoff), queries.size),
-    after: ndcg.mean(ndcg.total_points(@tuned, queries, @cutoff), queries.size),
-    outcomes: List.filled_by(queries.size, i => {
+    before: ndcg.mean_quality(@start, queries, @cutoff),
+    after: ndcg.mean_quality(@tuned, queries, @cutoff),
+    outcomes: parallel.map(queries, query => {
       Outcome {
-        query: queries[i].id,
-        before: Quality.units(before[i]),
-        after: Quality.units(after[i]),
+        query: query.id,
+        before: ndcg.quality(@start, query, @cutoff),
+        after: ndcg.quality(@tuned, query, @cutoff),
       }
     }),
   }

@@ -13,7 +13,7 @@ fn examples() -> List<Query> {
 
 test "results have each query's quality, and the means" {
   expect comparison.results(examples()) == Results {
-    before: 0.666_666_666,
+    before: 0.666_666_667,
     after: 0.833_333_333,
     outcomes: [
       Outcome { query: "better", before: 0, after: 1 },

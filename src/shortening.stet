@@ -52,24 +52,31 @@ pub fn shorten(signals: [Signal], tuned: [F64], training: [Query], options: Opti
 
   claim if options.drop_allowance is some(allowed) {
     reached - ndcg.total_points(result.weights, training, options.cutoff)
-      <= allowed.units * training.size
+      <= (allowed.units * ndcg.points_per_billionth + ndcg.slack) * training.size
   }
 
-  claim ndcg.total_points(result.weights, training, options.cutoff) >= min(reached, at_start)
+  claim identical(result.weights, tuned)
+    or is_no_worse(
+      ndcg.total_points(result.weights, training, options.cutoff),
+      at_start,
+      training.size,
+    )
+
   claim if result.drops.last() is some(last) {
-    last.quality.units
-      == ndcg.total_points(result.weights, training, options.cutoff) / training.size
+    last.quality == ndcg.mean_quality(result.weights, training, options.cutoff)
   }
 
   // It doesn't stop while the next drop is within the allowance and no worse than the start.
   claim if options.drop_allowance is some(allowed)
       and cheapest_drop(signals, result.weights, training, options.cutoff) is some(next) {
-    reached - next.points > allowed.units * training.size or next.points < at_start
+    reached - next.points > (allowed.units * ndcg.points_per_billionth + ndcg.slack) * training.size
+      or not is_no_worse(next.points, at_start, training.size)
   }
 
   var kept = Shortened { weights: tuned, drops: [] }
   allowance = options.drop_allowance else return kept
-  lowest = ndcg.total_points(tuned, training, options.cutoff) - allowance.units * training.size
+  lowest =
+    ndcg.total_points(tuned, training, options.cutoff) - ndcg.total_of(allowance, training.size)
   start_points = ndcg.total_points(ascent.starts(signals), training, options.cutoff)
 
   var trial = copy kept
@@ -77,10 +84,10 @@ pub fn shorten(signals: [Signal], tuned: [F64], training: [Query], options: Opti
     invariant lists_exactly_its_drops(signals, tuned, trial.weights, trial.drops)
     invariant identical(kept.weights, trial.weights)
       or (cheapest_drop(signals, kept.weights, training, options.cutoff) is some(dip)
-        and dip.points < at_start)
+        and not is_no_worse(dip.points, at_start, training.size))
 
     next = cheapest_drop(signals, trial.weights, training, options.cutoff) else return kept
-    if next.points < lowest { return kept }
+    if ndcg.beats(lowest, next.points, training.size) { return kept }
     trial.drops.push(Drop {
       signal: signals[next.at].name,
       weight: trial.weights[next.at],
@@ -90,12 +97,20 @@ pub fn shorten(signals: [Signal], tuned: [F64], training: [Query], options: Opti
     trial.weights[next.at] = 0.0
 
     // A formula that's worse than the start is never returned, but a later drop may make it good.
-    if next.points >= start_points { kept = trial }
+    if is_no_worse(next.points, start_points, training.size) { kept = trial }
   }
 }
 
+// Totals that count as equal could still be rounded apart, and the report must never show a fall.
+fn is_no_worse(points: i128, start_points: i128, query_count: Int) -> Bool {
+  require query_count > 0
+
+  not ndcg.beats(start_points, points, query_count)
+    and ndcg.mean(points, query_count) >= ndcg.mean(start_points, query_count)
+}
+
 // The position of a signal, and the total points that the queries get without it.
-data Choice { at: Int, points: Int }
+data Choice { at: Int, points: i128 }
 
 // The drop that leaves the most points, and of equals the last. It's none if no signal can go.
 fn cheapest_drop(signals: [Signal], weights: [F64], training: [Query], cutoff: Cutoff) -> Choice? {
@@ -112,22 +127,40 @@ fn cheapest_drop(signals: [Signal], weights: [F64], training: [Query], cutoff: C
     if signal.limit != :frozen and weights[i] != 0.0 {
       left = points_without(weights, i, training, cutoff)
       result is some(choice)
-        and (left < choice.points or (left == choice.points and i <= choice.at))
+        and left <= choice.points + ndcg.slack * training.size
+        and (i <= choice.at or any j, rival in signals {
+          rival.limit != :frozen
+            and weights[j] != 0.0
+            and points_without(weights, j, training, cutoff) > left + ndcg.slack * training.size
+        })
     }
   }
 
-  var best: Choice? = none
+  var choices = List<Choice>()
   for at, signal in signals {
+    invariant every i in 0..at {
+      if signals[i].limit != :frozen and weights[i] != 0.0 {
+        any choice in choices { choice.at == i }
+      }
+    }
+
+    invariant every k, choice in choices {
+      0 <= choice.at < at
+        and signals[choice.at].limit != :frozen
+        and weights[choice.at] != 0.0
+        and choice.points == points_without(weights, choice.at, training, cutoff)
+        and every earlier in 0..k { choices[earlier].at < choice.at }
+    }
+
     if signal.limit == :frozen or weights[at] == 0.0 { continue }
-    points = points_without(weights, at, training, cutoff)
-    if best is some(known) and known.points > points { continue }
-    best = Choice { at, points }
+    choices.push(Choice { at, points: points_without(weights, at, training, cutoff) })
   }
 
-  best
+  best = try choices.max_by(choice => choice.points)
+  choices.last_where(choice => not ndcg.beats(best.points, choice.points, training.size))
 }
 
-fn points_without(weights: [F64], at: Int, training: [Query], cutoff: Cutoff) -> Int {
+fn points_without(weights: [F64], at: Int, training: [Query], cutoff: Cutoff) -> i128 {
   var others = copy weights
   others[at] = 0.0
   ndcg.total_points(others, training, cutoff)

@@ -48,6 +48,37 @@ test "of two drops that leave the same mean, the one declared last is made" {
   expect report.suffered.is_empty()
 }
 
+// A positive weight ranks these grades in the order given, and a negative one in reverse.
+fn in_order(id: Str, grades: [u8]) -> Query {
+  query(id, List.filled_by(grades.size, i => (grades[i], List.filled(1, F64(-i)))))
+}
+
+test "a gain of just min_gain isn't a move, and a cost of just the allowance is a drop" {
+  // At a cutoff of 1 they gain 1/3, 1/3, 1/3 and 0 over their ties, or 1/6 three times and 0.
+  (low, exact) = each((u8(1), Quality.units(250_000_000)), (u8(2), Quality.units(125_000_000)))
+  examples = ["a", "b", "c"].map(id => in_order(id, [3, low])) + [in_order("d", [1, 0, 2])]
+  for amount in [exact, exact - 0.000_000_001] {
+    moved = tune([Signal { name: "s" }], examples, Options {
+      ..allowing(none),
+      cutoff: 1,
+      min_gain: amount,
+    })
+
+    shortened = tune([Signal { name: "s" }], examples, Options { ..allowing(amount), cutoff: 1 })
+    expect moved.steps.size == Int(amount < exact) and shortened.drops.size == Int(amount == exact)
+  }
+}
+
+test "a small real gain still counts among many queries" {
+  // The weight only parts the last two candidates, which adds about 1e-10 to the mean.
+  rows = List.filled(40, (u8(255), List.filled(1, 2.0))) + [(1, [1.0]), (0, [0.0])]
+  slight = query("slight", rows.map(((grade, values)) => (grade, [F64(grade / 255)] + values)))
+  idle = List.filled_by(500, i => query("q{i}", [(0, [0.0, 0.0]), (1, [0.0, 0.0])]))
+  declared = [Signal { name: "title", start: 1.0, limit: :frozen }, Signal { name: "s" }]
+  report = tune(declared, [slight] + idle, Options { ..allowing(0), cutoff: 42, min_gain: 0 })
+  expect report.formula.weights == [1.0, 1.0]
+}
+
 // Only one signal sets these candidates apart, and each has each grade in turn, at some scale. So
 // the queries' mean quality is the same for every formula.
 fn neutral(rows: SmallRows, signal: Int) -> List<Query> {
