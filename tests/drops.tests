@@ -124,6 +124,24 @@ test "the page lists the drops under its table of weights, in order" {
     """
 }
 
+// What the page has between its table of weights and its table of quality.
+fn paragraphs_under_weights(report: Report) -> List<Text> {
+  all = "{report}".split_text("\n\n").map(paragraph => Text(paragraph))
+  copy all[2..(all.find_where(each => each.starts_with("NDCG")) else panic("it's always there"))]
+}
+
+test "the page says which signals were kept for the sake of the start" {
+  tuned = [Signal { name: "a", start: 1.0 }, Signal { name: "b", start: 1.0 }]
+  expect paragraphs_under_weights(tuned_on(nine_and_one, 0.02, tuned))
+    == ["Kept, to rank no worse than the start: b."]
+  expect paragraphs_under_weights(tuned_on(nine_and_one, 1, tuned))
+    == ["Kept, to rank no worse than the start: b, a."]
+  expect paragraphs_under_weights(tuned_on(nine_and_one, 0.018, tuned)).is_empty()
+  expect paragraphs_under_weights(tuned_on(nine_and_one, none, tuned)).is_empty()
+  expect paragraphs_under_weights(tuned_on("a1 b1 b2 b3", 0.2, tuned[1..]))
+    == ["Dropped: a.", "Kept, to rank no worse than the start: b."]
+}
+
 test "each fold is shortened by the queries that it was tuned on" {
   lists = [ids("a1 a2 a3 a4 b1"), ids("a5 a6 a7 a8 a9 a10 a11 a12 a13 b2")]
   queries = examples("a1 a2 a3 a4 a5 a6 a7 a8 a9 a10 a11 a12 a13 b1 b2")
