@@ -21,14 +21,14 @@ fn without(weights: [F64], gone: [Int]) -> List<F64> {
   List.filled_by(weights.size, i => if gone.has(i) { 0.0 } else { weights[i] })
 }
 
-// The positions of the signals that go, in order.
+// The positions of the signals that go, and of those whose drops are undone, each in order.
 fn model_drops(
   declared: [Signal],
   tuned: [F64],
   training: [Query],
   cutoff: Int,
   allowance: Allowance,
-) -> List<Int> {
+) -> (List<Int>, List<Int>) {
   reached = model.mean_quality(tuned, training, cutoff)
   var gone = List<Int>()
   loop {
@@ -44,11 +44,12 @@ fn model_drops(
   }
 
   start = model.mean_quality(declared.map(signal => signal.start), training, cutoff)
+  var undone = List<Int>()
   while is_below(model.mean_quality(without(tuned, gone), training, cutoff), start) {
-    _ = gone.pop() else panic("tuning never ends below the start")
+    undone.insert(0, gone.pop() else panic("tuning never ends below the start"))
   }
 
-  gone
+  (gone, undone)
 }
 
 fn expect_true_drops(
@@ -61,7 +62,7 @@ fn expect_true_drops(
   found = tune(declared, examples, Options { ..options, drop_allowance: allowance })
   training = examples.filter(each => plain.training.outcomes.any(it => it.query == each.id))
   tuned = plain.formula.weights
-  gone = model_drops(declared, tuned, training, options.cutoff, allowance)
+  (gone, undone) = model_drops(declared, tuned, training, options.cutoff, allowance)
 
   expect found.formula.weights == without(tuned, gone)
   expect found.drops == List.filled_by(gone.size, i => {
@@ -72,9 +73,17 @@ fn expect_true_drops(
     }
   })
 
+  names = undone.map(i => declared[i].name)
+  expect "{found}".lines().filter(line => line.starts_with("Kept")).join("\n")
+    == if undone.is_empty() {
+      ""
+    } else {
+      "Kept, to rank no worse than the start: {names.join(", ")}."
+    }
+
   expect found.training.after >= max(plain.training.after - allowance, found.training.before)
   expect found.steps == plain.steps and found.converged == plain.converged
-  expect plain.drops.is_empty() and (found == plain) == gone.is_empty()
+  expect plain.drops.is_empty() and (found == plain) == (gone + undone).is_empty()
 }
 
 type FewRounds = Int where 0 <= it <= 3
