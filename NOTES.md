@@ -1,10 +1,7 @@
 # Notes
 
 ## Open questions about the spec
-- May dropping signals take training quality below that of the starting weights? The allowance alone
-  would let it, whenever tuning gained less than the allowance, as when you start from tuned weights.
-  SPEC.md and rule 1 forbid it, and the ticket doesn't lift them, so they win (see the other rules).
-  A formula can therefore keep a signal that the allowance would cover. To be rid of it, freeze it at 0.
+None.
 
 ## Rules that must always hold
 1. The tuned weights never rank my training queries worse than my starting weights did, even after

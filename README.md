@@ -77,6 +77,7 @@ or `:frozen`. Signals needn't share a scale. Grades run from 0, for irrelevant, 
 | `skipped` | The ids of queries whose candidates don't differ in grade, which count on neither side |
 | `steps`, `converged` | Each move, and whether tuning finished within `max_rounds` |
 | `drops` | Each dropped `signal` in order, with the `weight` that it had and the mean training `quality` after it |
+| `undone` | The signals whose drops were undone to rank no worse than the start, in the order that they would have gone |
 | `cross_validation` | None, unless you gave `folds` (see below) |
 
 `tune` fails with a `Problem` if a name or a query's id is used twice, a candidate has the wrong
@@ -151,7 +152,8 @@ together. An allowance of 0 still drops what costs nothing.
 
 **Training quality still never ends below that of your starting weights.** If the drops would take it
 there, the last ones are undone. So if you start from weights that are already tuned, little or
-nothing may be dropped, whatever the allowance.
+nothing may be dropped, whatever the allowance. The report's `undone` lists the signals that the final
+formula kept for that reason, and the page says "Kept, to rank no worse than the start: b, a."
 
 `formula`, `training`, `held_out` and `suffered` are about the shortened formula, while `steps` and
 `converged` describe the tuning before the drops. In cross-validation, each fold's formula is
@@ -295,7 +297,8 @@ tested. Means within 1e-14 count as equal throughout.
   Where rounding ties scores, as it does 1 + 2^-60 and 1 + 2^-61, a move may be missed, or be worse
   than a weight near such ties (NOTES.md).
 - The order of the drops, the quality after each but the last, that none is listed twice, and that no
-  more are undone than it takes to end no worse than the start, against a plain model.
+  more are undone than it takes to end no worse than the start, against a plain model. The same goes
+  for which signals `undone` lists.
 - Which `Problem` a refusal names, its message, and that `tune` doesn't panic on any floats.
 - The defaults, the size and stability of the held-out share, the order of `suffered`, the names in a
   formula, `weight` and `score`, and the printed page.

@@ -100,6 +100,7 @@ pub fn tune(signals: [Signal], queries: [Query], options: Options = Options {}) 
     left = shortening.shorten(signals, reached.weights, divided.training, options)
     identical(result.formula.weights, left.weights)
       and identical(result.drops, left.drops)
+      and identical(result.undone, left.undone)
       and identical(result.steps, reached.steps)
   }
 
@@ -316,6 +317,7 @@ pub fn tune(signals: [Signal], queries: [Query], options: Options = Options {}) 
     steps: tuned.steps,
     converged: tuned.converged,
     drops: shortened.drops,
+    undone: shortened.undone,
     cross_validation: validated,
   }
 }

@@ -22,6 +22,9 @@ pub data Report {
   converged: Bool,
   // The signals that were dropped after the steps, in order. `formula` is what they left.
   drops: List<Drop> = [],
+  // The signals whose drops the allowance covered, but were undone to rank no worse than the start,
+  // in the order that they would have gone.
+  undone: List<Text> = [],
   // This is none unless the options give folds.
   cross_validation: CrossValidation? = none,
 }
@@ -46,6 +49,10 @@ pub Report is Shown {
     var sections: List<Text> = ["score = {@formula}", @weights_table()]
     if not @drops.is_empty() {
       sections.push("Dropped: {@drops.map(drop => drop.signal).join(", ")}.")
+    }
+
+    if not @undone.is_empty() {
+      sections.push("Kept, to rank no worse than the start: {@undone.join(", ")}.")
     }
 
     sections.push(@quality_table())

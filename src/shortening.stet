@@ -9,7 +9,8 @@ import ./signals { Signal }
 // after that.
 pub data Drop { signal: Text, weight: F64, quality: Quality }
 
-pub data Shortened { weights: List<F64>, drops: List<Drop> }
+// `undone` names the signals that would have gone next, but for the starting weights' quality.
+pub data Shortened { weights: List<F64>, drops: List<Drop>, undone: List<Text> = [] }
 
 // The signals that are listed lost a weight that they had, and no other weight changed.
 pub spec fn lists_exactly_its_drops(
@@ -97,7 +98,11 @@ pub fn shorten(signals: [Signal], tuned: [F64], training: [Query], options: Opti
     trial.weights[next.at] = 0.0
 
     // A formula that's worse than the start is never returned, but a later drop may make it good.
-    if is_no_worse(next.points, start_points, training.size) { kept = trial }
+    if is_no_worse(next.points, start_points, training.size) {
+      kept = trial
+    } else {
+      kept.undone.push(signals[next.at].name)
+    }
   }
 }
 

@@ -96,7 +96,9 @@ test "signals are dropped though tuning didn't converge, and a drop may raise qu
 test "training quality never ends below the start, whatever the allowance" {
   (a, b) = (Signal { name: "a", start: 1.0 }, Signal { name: "b", start: 1.0 })
   allowance: Allowance = each(0.04, 1)
-  expect tuned_on(nine_and_one, allowance, [a, b]) == tuned_on(nine_and_one, none, [a, b])
+  undone = ids(if allowance == 1 { "b a" } else { "b" })
+  expect tuned_on(nine_and_one, allowance, [a, b])
+    == Report { ..tuned_on(nine_and_one, none, [a, b]), undone }
 
   // Tuning gains just what one drop costs.
   report = tuned_on(eight_and_two, allowance, [a, b])

@@ -74,6 +74,7 @@ fn expect_true_drops(
   })
 
   names = undone.map(i => declared[i].name)
+  expect found.undone == names
   expect "{found}".lines().filter(line => line.starts_with("Kept")).join("\n")
     == if undone.is_empty() {
       ""
