@@ -467,3 +467,15 @@ test "a query doesn't suffer from a ranking that's just as good" {
     and change_of(side) == "0.4750 to 0.4750"
     and side.after == side.before
 }
+
+test "a name with an operator is in parentheses in the formula, but not in the table" {
+  (name, printed) = each(
+    ("price - discount", "-1 * (price - discount)"),
+    ("log(price)", "-1 * log(price)"),
+    ("net price", "-1 * net price"),
+  )
+
+  found = tune([Signal { name }], [query("x", [(3, [0.0]), (2, [1.0])])], nothing_held_out)
+  expect "{found.formula}" == printed and found.formula.weight(name) == -1.0
+  expect "{found}".starts_with("score = {printed}\n") and "{found}".contains("\n{name}  ")
+}
