@@ -57,6 +57,7 @@ demo/main.stet is a larger example, in which a query suffers. Run it with `stet 
 
 A signal's `limit` is `:free` (the default), `:helpful` (never negative), `:harmful` (never positive)
 or `:frozen`. Signals needn't share a scale. Grades run from 0, for irrelevant, to at most 255.
+A printed formula puts a name in parentheses if it has any of `+ - * / % ^ < > =`.
 
 | Option | Default | Meaning |
 |-|-|-|

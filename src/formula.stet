@@ -27,9 +27,15 @@ pub Formula is Shown {
         out.add(if weight < 0.0 { " - {-weight}" } else { " + {weight}" })
       }
 
-      out.add(" * {@names[i]}")
+      out.add(" * {as_factor(@names[i])}")
     }
 
     if out.is_empty() { "0" } else { out }
   }
+}
+
+const operators = ascii_set("+-*/%^<>=")
+
+fn as_factor(name: Str) -> Text {
+  if name.bytes.find_in(operators) is none { name } else { "({name})" }
 }
