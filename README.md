@@ -109,7 +109,8 @@ times a whole value, each up to 2^53, is exact and adds nothing to that size. Th
   may not.
 - The same scores are never parted, and no score is ranked above a higher one. So two different scores
   that are equal on paper may not tie if a third candidate, which isn't equal to both, has either score
-  or one between them.
+  or one between them. Or that candidate may join their tie, if it has the same score as one and is
+  equal on paper to the other.
 
 Mean qualities count as equal if they're within 1e-14, in choosing moves and drops, and against
 `min_gain`, the allowance and your starting weights. So a real difference that small is overlooked.
