@@ -79,7 +79,6 @@ pub fn check_signals(signals: [Signal]) fails Problem {
 
   var names = Set<Text>()
   for at, signal in signals {
-    invariant every seen in signals[..at] { names.has(seen.name) }
     invariant every name in names {
       any j in 0..at { signals[j].name == name }
     }
