@@ -267,8 +267,8 @@ tested. Means within 1e-14 count as equal throughout.
   none, and the final formula and each fold's are what the search reached.
 - Each signal in `drops` isn't frozen, had the weight that's listed, which wasn't zero, and ends at
   zero. No other weight changes, and the last drop's `quality` is `training.after`.
-- Dropping doesn't stop while the cheapest drop is within the allowance and no worse than the start.
-  That the drops are made and listed cheapest first is only tested.
+- Dropping doesn't stop while the cheapest drop is within the allowance and no worse than the start,
+  rounded or not. That the drops are made and listed cheapest first is only tested.
 - A repeated name or query id, a wrong number of values, a number out of range and a starting weight
   of the wrong sign are all refused. Other input is refused only over its hold-out or its folds.
 - `:percent(0)` is refused just when no query's grades differ. `:named` is refused just when an id is
