@@ -1,71 +1,70 @@
 # Notes
 
-## Open questions about the spec
-None.
-
 ## Rules that must always hold
-1. The tuned weights never rank my training queries worse than my starting weights did, even after
+1. The final weights never rank my training queries worse than my starting weights did, even after
    signals are dropped.
-2. A signal that I declared helpful never gets a negative weight, nor a harmful one a positive weight.
-3. A weight that I froze comes back exactly as I gave it.
-4. No query has candidates in both training and evaluation, and the held-out queries have no say in
-   the weights.
-5. Every query that got worse is in the report, and no other is.
-6. When a weight moves, it moves into the best interval that its limit and its digits allow. A drop
-   isn't a move.
+2. A signal that I declared helpful never gets a negative weight, nor a harmful one a positive weight,
+   in the final formula or in any fold's.
+3. A weight that I froze comes back exactly as I gave it, in the final formula and in every fold's.
+4. No query has candidates in both training and evaluation. Only the queries that a formula was tuned
+   on have a say in its weights and in what's dropped from it. So a held-out query has no say in any
+   formula, and a fold's is exactly what plain tuning gives on the other folds' queries alone, with
+   the same allowance for drops.
+5. Every query that got worse is in the report, and no other is. The one accepted exception is that a
+   loss of under a billionth may go unlisted.
+6. A weight only moves if mean training quality really rises, and then it moves into the best interval
+   that its limit and its digits allow. A drop isn't a move.
 7. If I name any query to hold out, I get held-out results or a refusal.
 8. A query's quality is the mean of its NDCG over every order of its tied candidates, ranked by the
    formula's own scores. Candidates tie if their scores are the same or equal on paper, and otherwise
    the higher ranks first. Neither a shared value nor a run of close scores ties different scores.
-9. No query has a say in the weights that cross-validate it. A fold's formula is exactly what plain
-   tuning gives on the other folds' queries alone, with the same allowance for drops.
+9. Equal means count as equal in choosing and making moves, between drops, against the allowance and
+   against the starting weights.
 10. Asking for cross-validation changes nothing else in the report.
-11. Sign limits and frozen weights are kept in every fold, and held-out queries have no say in any.
-12. Dropping never costs more training quality than I allowed, over all of the drops together.
-13. Only the queries that a formula was tuned on have a say in what's dropped from it.
-14. Without an allowance, nothing is dropped.
-15. No weight moves unless mean training quality really rises. Equal means count as equal in choosing
-    and making moves, between drops, against the allowance and against the starting weights.
+11. Dropping never costs more training quality than I allowed, over all of the drops together. Without
+    an allowance, nothing is dropped.
 
 ## Other rules
-- Ranking quality is NDCG over the top 10, or another cutoff, with the grade itself as the gain. A
-  team that wants 2^grade - 1 passes that as the grade.
-- A starting weight that breaks its sign limit is refused, since mending it could break rule 1.
-- If the best interval is too narrow for a readable weight, readability wins. The search takes the
-  best interval that holds a number of three significant digits, or as many as are asked for.
-- Rule 6 has a limit where rounding ties scores, as when a score is too large to show a tiny term.
-  Quality then changes where no candidates cross, and measuring every readable weight there would
-  take far too long. So if the best interval's weight falls short, the most promising weight of each
-  power of ten is measured, while it promises more than the best so far, and the best of those wins.
-  A better weight within a factor of 20 of such ties can still be missed, even when tuning says that
-  it converged.
+
+### Quality and ties
 - Two rankings whose NDCG is equal by coincidence, as with a grade of 1 in first place and a grade of
   3 in seventh, have exactly the same quality. Only past place 8,190, or with a tie of more than 40
-  candidates, might rounding still set them a billionth apart.
-- Two queries are the same one when their ids are equal, byte for byte. "Shoes" and "shoes" are two
-  queries, and may land on different sides.
-- Each place that a tie covers within the cutoff earns the mean grade of the whole tie, including
-  its members below the cutoff.
+  candidates, might rounding still set them apart.
 - Ties are formed from the top down. The candidates with one score join the tie above them together
   or not at all. They join if each candidate on either side is equal on paper to the one on the other
-  side whose values sort first.
+  side whose values sort first, unless the scores are too far apart for the candidates with the
+  smallest terms to be equal.
 - A suffered query's top candidates list a tie lowest grade first.
-- Every query counts equally, however many candidates it has.
+
+### Moves
 - Weights are tried in the order that their signals were declared, and another order may end at
   another formula. The order of the queries and of their candidates doesn't affect the formula.
 - Each interval offers a round number near its middle. Of equally good offers, a weight that moves
-  takes zero, or else the nearest. Where rounding spoils the best interval, it takes one near 1 in
-  size. A weight that never moves keeps all of its digits.
+  takes zero, or else the nearest. A weight that never moves keeps all of its digits.
 - A weight that moves takes zero, which is judged with the ties that it leaves, or a number inside
   an interval. It stays a billionth of its size away from any crossing where a query's quality
   differs from one side to the other, and off any whose tie changes it. A starting weight may stay
   on a crossing.
+- Rule 6 has a limit where rounding ties scores, since quality then changes where no candidates cross.
+  If the best interval's weight falls short, the most promising weight of each power of ten is
+  measured, while it promises more than the best so far. The best of those wins, and of equals the one
+  nearest to 1 in size. README.md says what can still be missed.
+
+### Holding out
 - A held-out percentage is rounded to whole queries, and above 0 it leaves at least one on each side.
   The draw goes by a hash of each id, so adding a query moves at most one other between the sides.
-- A query that's named for holding out is still skipped if its candidates don't differ in grade.
-  If every named query would be, the call is refused. An empty list holds nothing out.
-- Names that take every usable query are refused for leaving none to train on. An unknown name is
-  reported ahead of both refusals, and input with no usable query is refused for too few queries.
+- An empty list of names holds nothing out.
+- Of the refusals of named queries, an unknown name comes first. Next, input with no usable query is
+  refused for too few queries.
+
+### Drops
+- The allowance counts from the quality that tuning reached, so a drop that raises quality leaves
+  more for later ones. `min_gain` has no say in a drop.
+- A drop that dips below the starting weights' quality stands if later ones make that up, as when two
+  signals cancel.
+- Every signal can be dropped if none is frozen, which leaves the formula "0".
+
+### Cross-validation
 - Folds are dealt in turn, in the order of a hash of each training id and the seed. So the first folds
   are the larger ones, and adding a query may move many others.
 - A fold's ids are its training queries, in the order that the queries were given, whatever order its
@@ -79,9 +78,3 @@ None.
 - The gain and each end of its interval are rounded to the nearest billionth, and the verdict goes by
   those numbers. The means before and after are taken before any rounding, as a side's are, while the
   gain comes from each query's rounded qualities. So it can be two billionths from their difference.
-- If the drops that the allowance covers would end below the starting weights' training quality, the
-  last ones are undone, as few as it takes to keep rule 1. A drop that dips below it stands if later
-  ones make that up, as when two signals cancel. A fold goes by its own training queries here too.
-- The allowance counts from the quality that tuning reached, so a drop that raises quality leaves
-  more for later ones. `min_gain` has no say in a drop.
-- Every signal can be dropped if none is frozen, which leaves the formula "0".

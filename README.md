@@ -59,6 +59,10 @@ A signal's `limit` is `:free` (the default), `:helpful` (never negative), `:harm
 or `:frozen`. Signals needn't share a scale. Grades run from 0, for irrelevant, to at most 255.
 A printed formula puts a name in parentheses if it has any of `+ - * / % ^ < > =`.
 
+NDCG counts the grade itself, so if you want 2^grade - 1, pass that as the grade. Every query counts
+equally, however many candidates it has. Ids are compared byte for byte, so "Shoes" may be trained on
+while "shoes" is held out.
+
 | Option | Default | Meaning |
 |-|-|-|
 | `holdout` | `:percent(20)` | The queries to evaluate on: a share from 0 to 99, or `:named(ids)` |
@@ -297,7 +301,7 @@ tested. Means within 1e-14 count as equal throughout.
   lead from the start to the weights before any drops. Whole calls are replayed against a search of
   every crossing.
   Where rounding ties scores, as it does 1 + 2^-60 and 1 + 2^-61, a move may be missed, or be worse
-  than a weight near such ties (NOTES.md).
+  than a weight within a factor of 20 of such ties, even when tuning says that it converged.
 - The order of the drops, the quality after each but the last, that none is listed twice, and that no
   more are undone than it takes to end no worse than the start, against a plain model. The same goes
   for which signals `undone` lists.
