@@ -1,10 +1,11 @@
 import ./src/helpers {
-  SmallAllowance, SmallCutoff, SmallSignal, SmallTable, queries_of, query, signals_of,
+  SmallAllowance, SmallCutoff, SmallSignal, SmallTable, change_of, frozen_at_1, nothing_held_out,
+  queries_in, queries_of, query, signals_of, title_and,
 }
 import ./src/model
 
 const title_and_fresh: List<Signal> = [
-  Signal { name: "title", start: 1.0, limit: :frozen },
+  frozen_at_1("title"),
   Signal { name: "fresh", limit: :helpful },
 ]
 
@@ -68,7 +69,7 @@ test "with no options, a fifth is held out and ten places count" {
     query("q{q}", List.filled_by(11, i => (u8(Int(i == 9 + q % 2)), List.filled(1, F64(-i)))))
   })
 
-  declared = [Signal { name: "a", start: 1.0, limit: :frozen }]
+  declared = [frozen_at_1("a")]
   found = tune(declared, examples)
   expect found == tune(declared, examples, Options {})
   held = found.held_out?.outcomes else []
@@ -147,7 +148,7 @@ test "with nothing held out there are no held-out results" {
 }
 
 test "with no signals there's nothing to tune" {
-  found = tune([], [query("q", [(1, []), (0, [])])], Options { holdout: :percent(0) })
+  found = tune([], [query("q", [(1, []), (0, [])])], nothing_held_out)
   expect "{found.formula}" == "0" and found.training.after == found.training.before
 }
 
@@ -162,11 +163,6 @@ test "bad input is refused" {
 }
 
 fn is_close(reported: Quality, expected: F64) -> Bool { (F64(reported) - expected).abs() < 1e-8 }
-
-// The queries that these results tell of, in the order that they were given.
-fn queries_in(side: Results, examples: [Query]) -> List<Query> {
-  examples.filter(example => side.outcomes.any(outcome => outcome.query == example.id))
-}
 
 fn expect_true_means(side: Results, examples: [Query], cutoff: Cutoff, found: Report) {
   members = queries_in(side, examples)
@@ -305,8 +301,7 @@ test "held-out queries have no say in the weights" (
   examples = queries_of(small).filter(example => example.is_informative())
   if examples.size < 2 { return }
   found = tune(signals_of(declared), examples, Options { holdout: :percent(50), drop_allowance })
-  trained =
-    examples.filter(example => found.training.outcomes.any(each => each.query == example.id))
+  trained = queries_in(found.training, examples)
   alone = tune(signals_of(declared), trained, Options { holdout: :percent(0), drop_allowance })
   expect alone.formula == found.formula and alone.training == found.training
   expect alone.drops == found.drops
@@ -321,11 +316,6 @@ test "the order of the queries and their candidates doesn't matter" (
   flipped =
     examples.reversed().map(each => Query { ..each, candidates: each.candidates.reversed() })
   expect tune(signals_of(declared), flipped).formula == tune(signals_of(declared), examples).formula
-}
-
-// The title is frozen at 1, and the extra signal starts at 0 unless it's given.
-fn title_and(extra: Signal = Signal { name: "extra" }) -> List<Signal> {
-  [Signal { name: "title", start: 1.0, limit: :frozen }, extra]
 }
 
 // The title ties the candidates of `a` and of `b`. A positive extra puts `a` right and `b` wrong.
@@ -365,12 +355,6 @@ test "an unknown name is reported first, and then input with no usable query" {
   expect tune(title_and(), [query_flat()], Options {
     holdout: :named(["flat"]),
   }) fails :too_few_queries
-}
-
-const nothing_held_out = Options { holdout: :percent(0) }
-
-fn change_of(side: Results) -> Text {
-  "{F64(side.before).to_fixed(4)} to {F64(side.after).to_fixed(4)}"
 }
 
 test "a signal that only breaks ties at random gets no weight" {

@@ -1,4 +1,4 @@
-import ./helpers { SmallCutoff, SmallRows, SmallValue, floats, queries_of, query }
+import ./helpers { SignalIndex, SmallCutoff, SmallRows, SmallValue, floats, queries_of, query }
 
 const full = ndcg.full_points
 
@@ -56,8 +56,6 @@ test "a meeting whose tie changes the quality is kept, though no decimal falls o
   changes = profile([-2.0, 0.0, 0.2], 1, :down, meeting, 10).changes
   expect changes.map(change => change.at.to_fixed(9)) == ["0.866666667", "0.866666667"]
 }
-
-type SignalIndex = Int where 0 <= it < 3
 
 test "the profile gives the quality that ranking afresh does" (
   rows: SmallRows,

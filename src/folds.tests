@@ -1,8 +1,4 @@
-import ./helpers { query }
-
-fn numbered(count: Int) -> List<Query> {
-  List.filled_by(count, i => query("q{i}", [(1, [1.0]), (0, [0.0])]))
-}
+import ./helpers { numbered, query }
 
 fn dealt(training: [Query], count: Int, seed: u64) -> Division {
   divide(training, training, :count(count), seed)

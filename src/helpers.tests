@@ -1,6 +1,8 @@
-// Examples for the tests of every module.
-import ./options { Allowance }
+// The examples and helpers that several files of tests share. The slow model is in model.tests.
+import ./ndcg { Quality }
+import ./options { Allowance, Options }
 import ./queries { Candidate, Query }
+import ./results { Results }
 import ./signals { Limit, Signal }
 
 // Each row is a grade and the signals' values. The candidates are named c0, c1 and so on.
@@ -12,11 +14,47 @@ pub fn query(id: Str, rows: [(u8, List<F64>)]) -> Query {
   Query { id, candidates }
 }
 
+// Queries named q0, q1 and so on, for tests in which only the ids matter.
+pub fn numbered(count: Int) -> List<Query> {
+  List.filled_by(count, i => query("q{i}", [(1, [1.0]), (0, [0.0])]))
+}
+
+// Reads "a1 a2" as two ids.
+pub fn ids(words: Str) -> List<Text> { words.words().map(word => Text(word)) }
+
+pub fn ids_of(queries: [Query]) -> List<Text> { queries.map(each => each.id) }
+
+// The queries that these results tell of, in the order that they were given.
+pub fn queries_in(side: Results, examples: [Query]) -> List<Query> {
+  examples.filter(example => side.outcomes.any(outcome => outcome.query == example.id))
+}
+
+pub fn frozen_at_1(name: Str) -> Signal { Signal { name, start: 1.0, limit: :frozen } }
+
+pub fn title_and(extra: Signal = Signal { name: "extra" }) -> List<Signal> {
+  [frozen_at_1("title"), extra]
+}
+
+pub const nothing_held_out = Options { holdout: :percent(0) }
+
+pub fn allowing(drop_allowance: Allowance?) -> Options {
+  Options { ..nothing_held_out, drop_allowance }
+}
+
+pub fn short(quality: Quality) -> Text { F64(quality).to_fixed(4) }
+
+// Reads as "0.8155 to 1.0000".
+pub fn change(before: Quality, after: Quality) -> Text { "{short(before)} to {short(after)}" }
+
+pub fn change_of(side: Results) -> Text { change(side.before, side.after) }
+
 // Generated examples have three signals with few values, so that ties and shared crossings are
 // common.
 pub type SmallValue = Int where -3 <= it <= 3
 pub type SmallGrade = u8 where it <= 3
 pub type SmallCutoff = Int where 1 <= it <= 6
+pub type SignalIndex = Int where 0 <= it < 3
+pub type FewRounds = Int where 0 <= it <= 4
 pub data SmallRow { grade: SmallGrade, values: [SmallValue; 3] }
 pub type SmallRows = List<SmallRow> where it.size <= 8
 pub type SmallTable = List<SmallRows> where it.size <= 6

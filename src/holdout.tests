@@ -1,13 +1,7 @@
-import ./helpers { query }
-
-fn numbered(count: Int) -> List<Query> {
-  List.filled_by(count, i => query("q{i}", [(1, [1.0]), (0, [0.0])]))
-}
-
-fn ids(queries: [Query]) -> List<Text> { queries.map(each => each.id) }
+import ./helpers { ids_of, numbered, query }
 
 fn held_ids(queries: [Query], percent: Percent, seed: u64 = 0) -> Set<Text> {
-  Set.of(ids(split(queries, :percent(percent), seed).held_out))
+  Set.of(ids_of(split(queries, :percent(percent), seed).held_out))
 }
 
 test "a percentage is rounded, and leaves a query on each side" {
@@ -27,7 +21,7 @@ test "something has to be left to train on" {
 
 test "named queries are held out, and have to exist" {
   sides = split(numbered(4), :named(["q3", "q1", "q3"]), 0)
-  expect ids(sides.training) == ["q0", "q2"] and ids(sides.held_out) == ["q1", "q3"]
+  expect ids_of(sides.training) == ["q0", "q2"] and ids_of(sides.held_out) == ["q1", "q3"]
   expect split(numbered(4), :named(["q1", "Q2"]), 0) fails :unknown_query("Q2")
 }
 
@@ -51,5 +45,5 @@ test "the draw ignores order, and a new query moves at most one old one" (
   expect held_ids(numbered(count).reversed(), percent, seed) == before
 
   after = held_ids(numbered(count + 1), percent, seed)
-  expect ids(numbered(count)).count(id => before.has(id) != after.has(id)) <= 1
+  expect ids_of(numbered(count)).count(id => before.has(id) != after.has(id)) <= 1
 }

@@ -1,5 +1,5 @@
 import random
-import ./helpers { SmallCutoff, SmallTable, SmallValue, floats, queries_of, query }
+import ./helpers { SignalIndex, SmallCutoff, SmallTable, SmallValue, floats, queries_of, query }
 
 const full = ndcg.full_points
 
@@ -101,8 +101,6 @@ fn model_ndcg(small: SmallTable, weights: [Int], cutoff: Int) -> F64 {
 
   total
 }
-
-type SignalIndex = Int where 0 <= it < 3
 
 test "no weight that the limit allows beats the proposal" (
   small: SmallTable,

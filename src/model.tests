@@ -71,6 +71,13 @@ pub fn standings(weights: [F64], example: Query) -> List<(Int, u8)> {
   found
 }
 
+// The discounted cumulative gain of grades in this order, with no ties.
+pub fn dcg(grades: [u8], cutoff: Int) -> F64 {
+  var total = 0.0
+  for i, grade in grades.first_items(cutoff) { total += F64(grade) / F64(i + 2).log2() }
+  total
+}
+
 pub fn quality(weights: [F64], example: Query, cutoff: Int) -> F64 {
   quality_of(standings(weights, example).sorted(), cutoff)
 }

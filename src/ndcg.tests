@@ -1,4 +1,5 @@
 import ./helpers { query }
+import ./model
 
 // A query that a weight of 1 ranks in the order given.
 fn ranked(grades: [u8]) -> Query {
@@ -32,15 +33,9 @@ test "a tie earns nothing from the order that the candidates came in" {
   expect points([0.0], ranked(each([u8(2), 1, 0], [u8(0), 1, 2])), 1) == full_points / 2
 }
 
-fn plain_dcg(grades: [u8], cutoff: Cutoff) -> F64 {
-  var total = 0.0
-  for i, grade in grades.first_items(cutoff) { total += F64(grade) / F64(i + 2).log2() }
-  total
-}
-
 test "points agree with the formula for NDCG" (grades: List<u8>, cutoff: Cutoff) {
   if not ranked(grades).is_informative() { return }
-  expected = plain_dcg(grades, cutoff) / plain_dcg(grades.sorted().reversed(), cutoff)
+  expected = model.dcg(grades, cutoff) / model.dcg(grades.sorted().reversed(), cutoff)
   expect (ndcg_of(grades, cutoff) - expected).abs() < 1e-14
 }
 

@@ -1,10 +1,6 @@
 // Worked cases of cross-validation. The title is frozen at 1, and extra starts at 0.
 import rankweights { CrossValidation, Folds, Limit, Options, Quality, Query, Report, Signal, tune }
-import /src/helpers { query }
-
-fn title_and_extra(limit: Limit = :free) -> List<Signal> {
-  [Signal { name: "title", start: 1.0, limit: :frozen }, Signal { name: "extra", limit }]
-}
+import /src/helpers { change, ids, query, short, title_and }
 
 // A query whose id starts with u wants extra to go up, and one with d wants it to go down.
 fn example(id: Str) -> Query {
@@ -12,8 +8,6 @@ fn example(id: Str) -> Query {
   (relevant, irrelevant) = if id.starts_with("u") { (1.0, 0.0) } else { (0.0, 1.0) }
   query(id, [(1, [1.0, relevant]), (0, [1.0, irrelevant])])
 }
-
-fn ids(words: Str) -> List<Text> { words.words().map(word => Text(word)) }
 
 fn examples(words: Str) -> List<Query> { ids(words).map(id => example(id)) }
 
@@ -23,16 +17,12 @@ fn listed(lists: Str) -> Folds { :listed(lists.split('/').map(list => ids(list))
 // Tunes on just the queries that are listed.
 fn tuned_in(lists: Str, limit: Limit = :free, max_rounds: Size = 25) -> Report {
   options = Options { holdout: :percent(0), folds: listed(lists), max_rounds }
-  tune(title_and_extra(limit), examples(lists.replace("/", "")), options)
+  tune(title_and(Signal { name: "extra", limit }), examples(lists.replace("/", "")), options)
 }
 
 fn validation(report: Report) -> CrossValidation {
   report.cross_validation else panic("folds were given")
 }
-
-fn short(quality: Quality) -> Text { F64(quality).to_fixed(4) }
-
-fn change_of(found: CrossValidation) -> Text { "{short(found.before)} to {short(found.after)}" }
 
 fn estimate_of(found: CrossValidation) -> Text {
   estimate = found.estimate
@@ -50,7 +40,7 @@ fn unsteady(found: CrossValidation) -> List<Text> {
 const ten = "u1 u2 u3 u4 u5 u6 u7 u8 u9 u10"
 
 fn dealt_in_five(queries: [Query]) -> CrossValidation {
-  validation(tune(title_and_extra(), queries, Options { holdout: :percent(0), folds: :count(5) }))
+  validation(tune(title_and(), queries, Options { holdout: :percent(0), folds: :count(5) }))
 }
 
 test "ten queries that agree are dealt in pairs, and are better" {
@@ -58,14 +48,14 @@ test "ten queries that agree are dealt in pairs, and are better" {
   expect found.folds.map(fold => fold.queries.size) == [2, 2, 2, 2, 2]
   expect dealt_in_five(examples(ten).reversed()).folds.map(fold => fold.queries.reversed())
     == found.folds.map(fold => fold.queries)
-  expect change_of(found) == "0.8155 to 1.0000"
+  expect change(found.before, found.after) == "0.8155 to 1.0000"
   expect estimate_of(found) == "0.1845 (0.1845 to 0.1845) better" and unsteady(found).is_empty()
 }
 
 test "nine queries are too few for a verdict" {
   found = dealt_in_five(examples(ten)[..9])
   expect found.folds.map(fold => fold.queries.size) == [2, 2, 2, 2, 1]
-  expect change_of(found) == "0.8155 to 1.0000"
+  expect change(found.before, found.after) == "0.8155 to 1.0000"
   expect estimate_of(found) == "0.1845 (0.1845 to 0.1845) too few queries"
 }
 
@@ -75,7 +65,8 @@ test "folds that disagree are worse, though the final formula hurts no query" {
   report = tuned_in(opposed)
   found = validation(report)
   expect extras(found) == [-1.0, 1.0] and found.folds.all(fold => fold.converged)
-  expect change_of(found) == "0.8155 to 0.6309" and found.estimate.verdict == :worse
+  expect change(found.before, found.after) == "0.8155 to 0.6309"
+    and found.estimate.verdict == :worse
   expect found.weights.map(range => (range.lowest, range.highest)) == [(1.0, 1.0), (-1.0, 1.0)]
   expect unsteady(found) == ["extra"]
   expect losses(found) == ids(opposed.replace("/", ""))
@@ -84,7 +75,7 @@ test "folds that disagree are worse, though the final formula hurts no query" {
 
 test "a sign limit is kept in each fold" {
   found = validation(tuned_in(opposed, :helpful))
-  expect extras(found) == [0.0, 1.0] and change_of(found) == "0.8155 to 0.7232"
+  expect extras(found) == [0.0, 1.0] and change(found.before, found.after) == "0.8155 to 0.7232"
   expect estimate_of(found) == "-0.0923 (-0.1479 to -0.0366) worse"
   expect losses(found) == ids("d1 d2 d3 d4 d5 d6") and unsteady(found) == ["extra"]
 }
@@ -103,12 +94,13 @@ test "a gain is only better if its interval is above zero" {
 }
 
 test "the means are over queries, and not over folds" {
-  expect change_of(validation(tuned_in("u1 u2 u3 d1 / u4"))) == "0.8155 to 0.9262"
+  found = validation(tuned_in("u1 u2 u3 d1 / u4"))
+  expect change(found.before, found.after) == "0.8155 to 0.9262"
 }
 
 fn with_hold_out(folds: Folds?) -> Report {
   options = Options { holdout: :named(ids("d1 d2 d3 d4 d5 d6")), folds }
-  tune(title_and_extra(), examples("u1 u2 u3 u4 d1 d2 d3 d4 d5 d6 flat"), options)
+  tune(title_and(), examples("u1 u2 u3 u4 d1 d2 d3 d4 d5 d6 flat"), options)
 }
 
 test "held-out and skipped queries take no part, and the rest of the report stays as it was" {
@@ -116,7 +108,7 @@ test "held-out and skipped queries take no part, and the rest of the report stay
   found = validation(report)
   expect found.folds.map(fold => fold.queries.size) == [2, 2]
   expect found.folds.flat_map(fold => fold.queries).sorted() == ids("u1 u2 u3 u4")
-  expect extras(found) == [1.0, 1.0] and change_of(found) == "0.8155 to 1.0000"
+  expect extras(found) == [1.0, 1.0] and change(found.before, found.after) == "0.8155 to 1.0000"
   expect Report { ..report, cross_validation: none } == with_hold_out(none)
   expect report.suffered.map(setback => setback.query) == ids("d1 d2 d3 d4 d5 d6")
 }
@@ -134,10 +126,10 @@ test "folds that can't work are refused" {
 
 test "other refusals come before those of folds" {
   options = Options { folds: :count(1) }
-  expect tune(title_and_extra(), examples("u1 u1"), options) fails :duplicate_query("u1")
-  expect tune(title_and_extra(), examples("flat"), options) fails :too_few_queries
+  expect tune(title_and(), examples("u1 u1"), options) fails :duplicate_query("u1")
+  expect tune(title_and(), examples("flat"), options) fails :too_few_queries
   naming_zz = Options { ..options, holdout: :named(["zz"]) }
-  expect tune(title_and_extra(), examples("u1 u2"), naming_zz) fails :unknown_query("zz")
+  expect tune(title_and(), examples("u1 u2"), naming_zz) fails :unknown_query("zz")
 }
 
 test "the page shows the verdict, the unsteady signals and ten losses, and counts the rest" {

@@ -1,15 +1,13 @@
 // Worked cases of dropping signals. The title is frozen at 1, and a, b and c start at 0.
 import rankweights { Allowance, Options, Quality, Query, Report, Signal, tune }
-import /src/helpers { query }
+import /src/helpers { allowing, change, change_of, frozen_at_1, ids, query, short }
 
 // Any signal that's given takes the place of the one with its name.
 fn declared(changed: [Signal] = []) -> List<Signal> {
-  [Signal { name: "title", start: 1.0, limit: :frozen }] + ["a", "b", "c"].map(name => {
+  [frozen_at_1("title")] + ["a", "b", "c"].map(name => {
     changed.first_where(signal => signal.name == name) else Signal { name }
   })
 }
-
-fn ids(words: Str) -> List<Text> { words.words().map(word => Text(word)) }
 
 // Each query wants a positive weight for the signal that its id starts with.
 fn examples(words: Str) -> List<Query> {
@@ -19,19 +17,9 @@ fn examples(words: Str) -> List<Query> {
   })
 }
 
-fn allowing(drop_allowance: Allowance?) -> Options {
-  Options { holdout: :percent(0), drop_allowance }
-}
-
 fn tuned_on(words: Str, drop_allowance: Allowance?, changed: [Signal] = []) -> Report {
   tune(declared(changed), examples(words), allowing(drop_allowance))
 }
-
-fn short(quality: Quality) -> Text { F64(quality).to_fixed(4) }
-
-fn change(before: Quality, after: Quality) -> Text { "{short(before)} to {short(after)}" }
-
-fn training_change(report: Report) -> Text { change(report.training.before, report.training.after) }
 
 fn drops(report: Report) -> List<Text> {
   report.drops.map(drop => "{drop.signal} from {drop.weight}, leaving {short(drop.quality)}")
@@ -42,7 +30,8 @@ const nine_and_one = "a1 a2 a3 a4 a5 a6 a7 a8 a9 b1"
 test "a signal that hardly matters is dropped, and the steps still tell of the tuning" {
   report = tuned_on(nine_and_one, 0.02)
   expect drops(report) == ["b from 1, leaving 0.9815"]
-  expect "{report.formula}" == "1 * title + 1 * a" and training_change(report) == "0.8155 to 0.9815"
+  expect "{report.formula}" == "1 * title + 1 * a"
+    and change_of(report.training) == "0.8155 to 0.9815"
   expect report.steps.map(step => (step.signal, step.to)) == [("a", 1.0), ("b", 1.0)]
   expect report.steps == tuned_on(nine_and_one, none).steps and report.converged
 }
@@ -79,7 +68,7 @@ test "held-out queries have no say in a drop, and are reported if they suffer fr
   report =
     tune(declared([Signal { name: "b", start: 1.0 }]), examples("{nine_and_one} b2 b3 b4"), options)
   expect drops(report) == ["b from 1, leaving 0.9815"]
-  expect training_change(report) == "0.8339 to 0.9815"
+  expect change_of(report.training) == "0.8339 to 0.9815"
   expect report.held_out is some(side) and change(side.before, side.after) == "1.0000 to 0.8155"
   expect report.suffered.map(setback => setback.query) == ids("b1 b2 b3 b4")
   expect report.suffered.all(setback => change(setback.before, setback.after) == "1.0000 to 0.8155")
@@ -90,7 +79,7 @@ test "signals are dropped though tuning didn't converge, and a drop may raise qu
   report = tune(declared([Signal { name: "b", start: -1.0 }]), examples("a1 b1"), options)
   expect report.steps.is_empty() and not report.converged
   expect drops(report) == ["b from -1, leaving 0.8155"]
-  expect training_change(report) == "0.7232 to 0.8155"
+  expect change_of(report.training) == "0.7232 to 0.8155"
 }
 
 test "training quality never ends below the start, whatever the allowance" {

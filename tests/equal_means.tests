@@ -1,14 +1,9 @@
 // Formulas whose mean qualities are equal count as equal, however each query's is rounded.
 import rankweights { Allowance, Options, Quality, Query, Signal, tune }
 import /src/helpers {
-  SmallCutoff, SmallRows, SmallSignal, SmallTable, queries_of, query, signals_of,
+  SmallCutoff, SmallRows, SmallSignal, SmallTable, allowing, frozen_at_1, queries_of, query, short,
+  signals_of,
 }
-
-fn allowing(drop_allowance: Allowance?) -> Options {
-  Options { holdout: :percent(0), drop_allowance }
-}
-
-fn short(quality: Quality) -> Text { F64(quality).to_fixed(4) }
 
 // Whatever one of these gains from a weight, the other loses.
 fn mirrored() -> List<Query> {
@@ -30,11 +25,7 @@ test "a signal that makes no difference to the mean doesn't move" {
 }
 
 test "of two drops that leave the same mean, the one declared last is made" {
-  declared = [
-    Signal { name: "title", start: 1.0, limit: :frozen },
-    Signal { name: "a" },
-    Signal { name: "b" },
-  ]
+  declared = [frozen_at_1("title"), Signal { name: "a" }, Signal { name: "b" }]
 
   examples = [
     query("x", [(3, [1.0, 0.0, 0.0]), (2, [1.0, 0.0, 1.0])]),
@@ -74,7 +65,7 @@ test "a small real gain still counts among many queries" {
   rows = List.filled(40, (u8(255), List.filled(1, 2.0))) + [(1, [1.0]), (0, [0.0])]
   slight = query("slight", rows.map(((grade, values)) => (grade, [F64(grade / 255)] + values)))
   idle = List.filled_by(500, i => query("q{i}", [(0, [0.0, 0.0]), (1, [0.0, 0.0])]))
-  declared = [Signal { name: "title", start: 1.0, limit: :frozen }, Signal { name: "s" }]
+  declared = [frozen_at_1("title"), Signal { name: "s" }]
   report = tune(declared, [slight] + idle, Options { ..allowing(0), cutoff: 42, min_gain: 0 })
   expect report.formula.weights == [1.0, 1.0]
 }

@@ -1,11 +1,10 @@
 // Checks cross-validation of generated queries against plain calls of `tune` and a slow model.
 import rankweights { CrossValidation, Fold, Folds, Options, Problem, Query, Signal, tune }
 import /src/helpers {
-  SmallAllowance, SmallCutoff, SmallRows, SmallSignal, queries_of, query, signals_of,
+  FewRounds, SmallAllowance, SmallCutoff, SmallRows, SmallSignal, ids_of, queries_in, queries_of,
+  query, signals_of,
 }
 import /src/model
-
-fn ids(queries: [Query]) -> List<Text> { queries.map(each => each.id) }
 
 // A fold's formula is what plain tuning gives on the other folds' queries alone.
 fn expect_plain_tuning(fold: Fold, declared: [Signal], training: [Query], options: Options) {
@@ -21,7 +20,7 @@ fn expect_plain_tuning(fold: Fold, declared: [Signal], training: [Query], option
 }
 
 fn expect_true_outcomes(found: CrossValidation, start: [F64], training: [Query], cutoff: Int) {
-  expect found.outcomes.map(outcome => outcome.query) == ids(training)
+  expect found.outcomes.map(outcome => outcome.query) == ids_of(training)
   for i, fold in found.folds {
     members = found.outcomes.filter(outcome => outcome.fold == i + 1)
     expect not members.is_empty() and fold.queries == members.map(outcome => outcome.query)
@@ -61,7 +60,6 @@ fn expect_true_ranges(found: CrossValidation, declared: [Signal]) {
 type Table = List<SmallRows> where it.size <= 14
 type FewFolds = Int where 2 <= it <= 4
 type FewDigits = Int where 1 <= it <= 3
-type FewRounds = Int where 0 <= it <= 3
 
 data Settings {
   cutoff: SmallCutoff,
@@ -91,7 +89,7 @@ test "cross-validation is true to plain tuning, and changes nothing else" (
 
   plain = tune(declared, examples, options)
   expect plain.cross_validation is none
-  training = examples.filter(each => plain.training.outcomes.any(it => it.query == each.id))
+  training = queries_in(plain.training, examples)
   if count > training.size {
     expect tune(declared, examples, Options {
       ..options,
@@ -110,7 +108,7 @@ test "cross-validation is true to plain tuning, and changes nothing else" (
   expect_true_ranges(found, declared)
 
   // Listing the same folds gives the same report, whatever else the lists name.
-  passed_over = ids(examples).filter(id => not ids(training).has(id))
+  passed_over = ids_of(examples).filter(id => not ids_of(training).has(id))
   lists = found.folds.map(fold => passed_over + fold.queries.reversed())
   expect tune(declared, examples, Options { ..options, folds: :listed(lists) }) == report
 }

@@ -2,7 +2,8 @@
 import random
 import rankweights { Limit, Options, Query, Signal, tune }
 import /src/helpers {
-  SmallCutoff, SmallGrade, SmallSignal, SmallTable, SmallValue, queries_of, query, signals_of,
+  FewRounds, SmallCutoff, SmallGrade, SmallSignal, SmallTable, SmallValue, frozen_at_1,
+  nothing_held_out, queries_in, queries_of, query, signals_of,
 }
 import /src/model
 
@@ -23,8 +24,7 @@ fn expect_best_moves(
   skips_blur: Bool = false,
 ) {
   found = tune(declared, examples, options)
-  training =
-    examples.filter(example => found.training.outcomes.any(each => each.query == example.id))
+  training = queries_in(found.training, examples)
   var weights = declared.map(signal => signal.start), taken = 0, is_settled = false
   for round in 1..=options.max_rounds {
     is_settled = true
@@ -58,11 +58,10 @@ fn expect_best_moves(
 }
 
 // The model's arithmetic is only good for this many.
-type FewDigits = Int where 1 <= it <= 6
-type FewRounds = Int where 0 <= it <= 4
+type ModelDigits = Int where 1 <= it <= 6
 type SmallGain = none_needed | default | large
 
-data Settings { digits: FewDigits, max_rounds: FewRounds, min_gain: SmallGain, seed: u64 }
+data Settings { digits: ModelDigits, max_rounds: FewRounds, min_gain: SmallGain, seed: u64 }
 
 fn Settings.options(self, cutoff: rankweights.Cutoff) -> Options {
   Options {
@@ -136,7 +135,7 @@ fn window(low: F64, high: F64) -> List<Query> {
 }
 
 fn tuned_weight(examples: [Query], limit: Limit, options: Options) -> F64 {
-  declared = [Signal { name: "base", start: 1.0, limit: :frozen }, Signal { name: "x", limit }]
+  declared = [frozen_at_1("base"), Signal { name: "x", limit }]
   tune(declared, examples, Options { ..options, holdout: :percent(0) }).formula.weights[1]
 }
 
@@ -281,9 +280,8 @@ test "where rounding spoils the best weight, the others are still searched in fu
 test "a weight that falls short of its promise loses a tie with zero" {
   faint = query("faint", [(0, [1.0, 0.0]), (1, [1.0, 1e-300])])
   wants_less = query("less", [(1, [1.0, 0.0]), (0, [0.0, 1.0])])
-  declared = [Signal { name: "base", start: 1.0, limit: :frozen }, Signal { name: "x", start: 9.0 }]
-  expect tune(declared, [faint, wants_less], Options { holdout: :percent(0) }).formula.weights
-    == [1.0, 0.0]
+  declared = [frozen_at_1("base"), Signal { name: "x", start: 9.0 }]
+  expect tune(declared, [faint, wants_less], nothing_held_out).formula.weights == [1.0, 0.0]
 }
 
 test "a large value that all the candidates share doesn't hide an interval" {
@@ -293,13 +291,9 @@ test "a large value that all the candidates share doesn't hide an interval" {
     query("high", [(1, [2e7, 0.0, 0.5]), (0, [2e7, -0.1, 1.0])]),
   ]
 
-  declared = [
-    Signal { name: "date", start: 1.0, limit: :frozen },
-    Signal { name: "base", start: 1.0, limit: :frozen },
-    Signal { name: "x" },
-  ]
+  declared = [frozen_at_1("date"), frozen_at_1("base"), Signal { name: "x" }]
 
-  expect tune(declared, examples, Options { holdout: :percent(0) }).formula.weight("x") == 0.15
+  expect tune(declared, examples, nothing_held_out).formula.weight("x") == 0.15
 }
 
 test "a date that two candidates share doesn't hide a narrow interval" {
@@ -307,13 +301,9 @@ test "a date that two candidates share doesn't hide a narrow interval" {
     query(example.id, example.candidates.map(each => (each.grade, [1.7e12] + each.values)))
   })
 
-  declared = [
-    Signal { name: "date", start: 1.0, limit: :frozen },
-    Signal { name: "base", start: 1.0, limit: :frozen },
-    Signal { name: "x" },
-  ]
+  declared = [frozen_at_1("date"), frozen_at_1("base"), Signal { name: "x" }]
 
-  expect tune(declared, examples, Options { holdout: :percent(0) }).formula.weight("x") == 0.0105
+  expect tune(declared, examples, nothing_held_out).formula.weight("x") == 0.0105
 }
 
 test "beside a large shared value, every move is a best one and none is missed" (
@@ -400,7 +390,7 @@ test "where many candidates meet at the only good weight, it's taken if that cos
 
   // The last candidate is always at the bottom, so that a crowd of one grade isn't skipped.
   crowded = query("crowd", rows + [(u8(4), [-99.0, 0.0].map(x => x))])
-  declared = [Signal { name: "base", start: 1.0, limit: :frozen }, Signal { name: "x" }]
+  declared = [frozen_at_1("base"), Signal { name: "x" }]
   examples = window(meeting - 0.04, meeting + 0.04) + [crowded]
   expect_best_moves(declared, examples, Options { holdout: :percent(0), cutoff, digits: 1 })
 }

@@ -2,7 +2,8 @@
 import random
 import rankweights { Allowance, Drop, Options, Quality, Query, Signal, tune }
 import /src/helpers {
-  SmallAllowance, SmallCutoff, SmallSignal, SmallTable, queries_of, query, signals_of,
+  FewRounds, SmallAllowance, SmallCutoff, SmallSignal, SmallTable, queries_in, queries_of, query,
+  signals_of,
 }
 import /src/model
 
@@ -60,7 +61,7 @@ fn expect_true_drops(
 ) {
   plain = tune(declared, examples, options)
   found = tune(declared, examples, Options { ..options, drop_allowance: allowance })
-  training = examples.filter(each => plain.training.outcomes.any(it => it.query == each.id))
+  training = queries_in(plain.training, examples)
   tuned = plain.formula.weights
   (gone, undone) = model_drops(declared, tuned, training, options.cutoff, allowance)
 
@@ -86,8 +87,6 @@ fn expect_true_drops(
   expect found.steps == plain.steps and found.converged == plain.converged
   expect plain.drops.is_empty() and (found == plain) == (gone + undone).is_empty()
 }
-
-type FewRounds = Int where 0 <= it <= 3
 
 test "on small tables, the drops are the model's" (
   small: SmallTable,

@@ -2,7 +2,7 @@
 import random
 import rankweights { Options, Query, Report, Signal, tune }
 import tasks
-import /src/helpers { query }
+import /src/helpers { nothing_held_out, query }
 
 const candidate_count = 3000
 
@@ -10,7 +10,7 @@ const candidate_count = 3000
 fn tune_in_little_memory(example: Query) -> Report {
   declared = [Signal { name: "a", start: 1.0 }, Signal { name: "b" }]
   tasks.isolated(limits: tasks.Limits { memory: 10_000 * candidate_count }, () => {
-    tune(declared, [example], Options { holdout: :percent(0) })
+    tune(declared, [example], nothing_held_out)
   })
 }
 

@@ -1,13 +1,8 @@
 // Checks the reported quality against the plain NDCG of each order that a tie could come out in.
 import random
 import rankweights { Candidate, Options, Query, Signal, tune }
-import /src/helpers { SmallCutoff, query }
-
-fn dcg(grades: [u8], cutoff: Int) -> F64 {
-  var total = 0.0
-  for i, grade in grades.first_items(cutoff) { total += F64(grade) / F64(i + 2).log2() }
-  total
-}
+import /src/helpers { SmallCutoff, frozen_at_1, query }
+import /src/model
 
 // Few scores, so that most candidates tie.
 type Level = Int where 0 <= it <= 2
@@ -28,7 +23,7 @@ fn every_order(rows: [Row]) -> List<List<u8>> {
 
 fn reported_quality(rows: [Row], cutoff: rankweights.Cutoff) -> F64 {
   example = query("q", rows.map(row => (row.grade, List.filled(1, F64(row.score)))))
-  declared = [Signal { name: "score", start: 1.0, limit: :frozen }]
+  declared = [frozen_at_1("score")]
   F64(tune(declared, [example], Options { holdout: :percent(0), cutoff }).training.before)
 }
 
@@ -40,7 +35,7 @@ test "a query's quality is the mean of its NDCG over every order of its ties" (
   orders = every_order(rows)
   var total = 0.0
   for grades in orders {
-    total += dcg(grades, cutoff) / dcg(grades.sorted().reversed(), cutoff)
+    total += model.dcg(grades, cutoff) / model.dcg(grades.sorted().reversed(), cutoff)
   }
 
   expect (reported_quality(rows, cutoff) - total / F64(orders.size)).abs() < 2e-9
@@ -50,7 +45,7 @@ test "a long tie loses nothing to rounding" {
   // The one relevant candidate is as likely to be in any place as in another.
   (size, cutoff) = each((3, 1), (30_000, 10), (30_000, 30_000))
   rows = List.filled_by(size, i => Row { grade: u8(Int(i == 0)), score: 0 })
-  expected = dcg(List.filled(size, u8(1)), cutoff) / F64(size)
+  expected = model.dcg(List.filled(size, u8(1)), cutoff) / F64(size)
   expect (reported_quality(rows, cutoff) - expected).abs() < 2e-9
 }
 
@@ -66,7 +61,7 @@ test "a signal of random numbers shows no gain on held-out queries, and its loss
     examples.push(query("q{q}", rows))
   }
 
-  declared = [Signal { name: "flag", start: 1.0, limit: :frozen }, Signal { name: "noise" }]
+  declared = [frozen_at_1("flag"), Signal { name: "noise" }]
   found = tune(declared, examples, Options { holdout: :percent(50) })
   expect found.held_out is some(side) and (side.after - side.before).abs() < 0.03
   expect found.steps.is_empty() or found.suffered.size > 150
