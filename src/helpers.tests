@@ -19,6 +19,14 @@ pub fn numbered(count: Int) -> List<Query> {
   List.filled_by(count, i => query("q{i}", [(1, [1.0]), (0, [0.0])]))
 }
 
+// With the first weight at 1, both queries are right when the second is between `low` and `high`.
+pub fn window(low: F64, high: F64) -> List<Query> {
+  [
+    query("low", [(0, [low, 0.0]), (1, [0.0, 1.0])]),
+    query("high", [(1, [high, 0.0]), (0, [0.0, 1.0])]),
+  ]
+}
+
 // Reads "a1 a2" as two ids.
 pub fn ids(words: Str) -> List<Text> { words.words().map(word => Text(word)) }
 

@@ -59,6 +59,13 @@ test "nine queries are too few for a verdict" {
   expect estimate_of(found) == "0.1845 (0.1845 to 0.1845) too few queries"
 }
 
+test "the seed deals the folds" {
+  examples = List.filled_by(30, q => query("q{q}", [(1, []), (0, [])]))
+  options = Options { holdout: :percent(0), folds: :count(3) }
+  expect tune([], examples, Options { ..options, seed: 1 }).cross_validation
+    != tune([], examples, Options { ..options, seed: 2 }).cross_validation
+}
+
 const opposed = "u1 u2 u3 u4 u5 u6 / d1 d2 d3 d4 d5 d6"
 
 test "folds that disagree are worse, though the final formula hurts no query" {

@@ -113,13 +113,6 @@ test "cross-validation is true to plain tuning, and changes nothing else" (
   expect tune(declared, examples, Options { ..options, folds: :listed(lists) }) == report
 }
 
-test "the seed deals the folds" {
-  examples = List.filled_by(30, q => query("q{q}", [(1, []), (0, [])]))
-  options = Options { holdout: :percent(0), folds: :count(3) }
-  expect tune([], examples, Options { ..options, seed: 1 }).cross_validation
-    != tune([], examples, Options { ..options, seed: 2 }).cross_validation
-}
-
 // The first three are for training, and no query has the last id.
 type Id = a | b | c | held | flat | lost
 
