@@ -1,6 +1,6 @@
 import ./src/helpers {
-  SmallAllowance, SmallCutoff, SmallSignal, SmallTable, change_of, frozen_at_1, nothing_held_out,
-  queries_in, queries_of, query, signals_of, title_and,
+  SmallAllowance, SmallCutoff, SmallSignal, SmallTable, frozen_at_1, nothing_held_out, queries_in,
+  queries_of, query, query_a, query_b, signals_of, title_and,
 }
 import ./src/model
 
@@ -318,9 +318,6 @@ test "the order of the queries and their candidates doesn't matter" (
   expect tune(signals_of(declared), flipped).formula == tune(signals_of(declared), examples).formula
 }
 
-// The title ties the candidates of `a` and of `b`. A positive extra puts `a` right and `b` wrong.
-fn query_a() -> Query { query("a", [(1, [1.0, 1.0]), (0, [1.0, 0.0])]) }
-fn query_b() -> Query { query("b", [(1, [1.0, 0.0]), (0, [1.0, 1.0])]) }
 fn query_flat() -> Query { query("flat", [(1, [1.0, 0.0]), (1, [0.0, 0.0])]) }
 
 fn tuned_holding_out(ids: List<Text>) -> Report {
@@ -355,101 +352,6 @@ test "an unknown name is reported first, and then input with no usable query" {
   expect tune(title_and(), [query_flat()], Options {
     holdout: :named(["flat"]),
   }) fails :too_few_queries
-}
-
-test "a signal that only breaks ties at random gets no weight" {
-  found = tune(title_and(), [query_a(), query_b()], nothing_held_out)
-  expect found.formula.weights == [1.0, 0.0] and found.steps.is_empty()
-  expect change_of(found.training) == "0.8155 to 0.8155"
-}
-
-test "a query suffers if its tie is broken the wrong way" {
-  (cutoff, training, held_out) =
-    each((10, "0.8155 to 1.0000", "0.8155 to 0.6309"), (1, "0.5000 to 1.0000", "0.5000 to 0.0000"))
-  found = tune(title_and(), [query_a(), query_b()], Options { holdout: :named(["b"]), cutoff })
-  expect found.formula.weights[1] > 0.0 and change_of(found.training) == training
-  expect found.held_out is some(side) and change_of(side) == held_out
-  expect found.suffered.map(setback => setback.query) == ["b"]
-}
-
-// The last line of the page, if this query is held out while `a` makes extra positive.
-fn setback_line(held: Query, cutoff: Cutoff) -> Text {
-  page = "{tune(title_and(), [query_a(), held], Options { holdout: :named([held.id]), cutoff })}"
-  page.lines().last() else panic("a page has lines")
-}
-
-test "the page joins tied grades with =, and ends a list with it if the tie goes on" {
-  expect setback_line(query_b(), 10)
-    == "b          held out  0.8155  0.6309  0=1                0 1"
-  expect setback_line(query_b(), 1) == "b          held out  0.5000  0.0000  0=                 0"
-
-  mixed = query("m", [
-    (3, [2.0, 0.0]),
-    (1, [1.0, 9.0]),
-    (1, [1.0, 9.0]),
-    (2, [0.0, 0.0]),
-    (0, [0.0, 0.0]),
-  ])
-  expect setback_line(mixed, 4).ends_with("  3 1=1 0=           1=1 3 0=")
-  expect setback_line(mixed, 5).ends_with("  3 1=1 0=2          1=1 3 0=2")
-}
-
-test "zero is judged with the ties that it leaves" {
-  extra = Signal { name: "extra", start: 1.0, limit: :helpful }
-  found = tune(title_and(extra), [query_b()], nothing_held_out)
-  expect found.formula.weights == [1.0, 0.0] and change_of(found.training) == "0.6309 to 0.8155"
-}
-
-test "a tie's members below the cutoff count toward its mean, in any order" {
-  var rows: List<(u8, List<F64>)> = [
-    (1, [2.0, 0.0]),
-    (3, [1.0, 0.0]),
-    (0, [1.0, 0.0]),
-    (0, [1.0, 0.0]),
-  ]
-  rows.swap(0, each(0..4))
-  rows.swap(1, each(1..4))
-  found = tune(title_and(), [query("q", rows)], Options { ..nothing_held_out, cutoff: 2 })
-  expect change_of(found.training) == "0.4492 to 0.4492"
-}
-
-test "a weight doesn't move onto a crossing for its tie, but may start on one" {
-  // All three tie when extra is 1, and to either side the relevant one is second.
-  meeting = query("q", [(0, [2.0, 0.0]), (1, [1.0, 1.0]), (0, [0.0, 2.0])])
-  (start, expected) = each((0.5, "0.6309 to 0.6309"), (1.0, "0.7103 to 0.7103"))
-  found = tune(title_and(Signal { name: "extra", start }), [meeting], nothing_held_out)
-  expect found.formula.weights == [1.0, start] and found.converged
-  expect change_of(found.training) == expected
-}
-
-test "breaking a tie within one grade changes nothing" {
-  alike = query("alike", [(2, [1.0, 3.0]), (2, [1.0, 2.0]), (2, [1.0, 1.0]), (3, [0.0, 0.0])])
-  found = tune(title_and(), [query_a(), alike], Options { holdout: :named(["alike"]) })
-  expect found.formula.weights[1] > 0.0 and found.suffered.is_empty()
-  expect found.held_out is some(side)
-    and change_of(side) == "0.9070 to 0.9070"
-    and side.after == side.before
-}
-
-test "a query doesn't suffer from a ranking that's just as good" {
-  shuffled = query("shuffled", [
-    (1, [8.0, -7.0]),
-    (2, [7.0, 0.0]),
-    (0, [6.0, 0.0]),
-    (0, [5.0, 0.0]),
-    (0, [4.0, 0.0]),
-    (0, [3.0, 0.0]),
-    (0, [2.0, 6.0]),
-    (3, [1.0, 1.0]),
-  ])
-
-  // Its top grades go from 1 2 0 0 0 0 0 to 0 2 0 0 0 0 3.
-  options = Options { holdout: :named(["shuffled"]), cutoff: 7 }
-  found = tune(title_and(), [query_a(), shuffled], options)
-  expect found.formula.weights == [1.0, 1.0] and found.suffered.is_empty()
-  expect found.held_out is some(side)
-    and change_of(side) == "0.4750 to 0.4750"
-    and side.after == side.before
 }
 
 test "a name with an operator is in parentheses in the formula, but not in the table" {

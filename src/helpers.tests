@@ -43,6 +43,10 @@ pub fn title_and(extra: Signal = Signal { name: "extra" }) -> List<Signal> {
   [frozen_at_1("title"), extra]
 }
 
+// The title ties the candidates of `a` and of `b`. A positive extra puts `a` right and `b` wrong.
+pub fn query_a() -> Query { query("a", [(1, [1.0, 1.0]), (0, [1.0, 0.0])]) }
+pub fn query_b() -> Query { query("b", [(1, [1.0, 0.0]), (0, [1.0, 1.0])]) }
+
 pub const nothing_held_out = Options { holdout: :percent(0) }
 
 pub fn allowing(drop_allowance: Allowance?) -> Options {
