@@ -1,6 +1,6 @@
 import ./src/helpers {
-  SmallAllowance, SmallCutoff, SmallSignal, SmallTable, frozen_at_1, nothing_held_out, queries_in,
-  queries_of, query, query_a, query_b, signals_of, title_and,
+  SmallAllowance, SmallCutoff, SmallSignal, SmallTable, change_of, frozen_at_1, nothing_held_out,
+  queries_in, queries_of, query, query_a, query_b, signals_of, title_and,
 }
 import ./src/model
 
@@ -352,6 +352,18 @@ test "an unknown name is reported first, and then input with no usable query" {
   expect tune(title_and(), [query_flat()], Options {
     holdout: :named(["flat"]),
   }) fails :too_few_queries
+}
+
+test "ids that differ only in case are different queries" {
+  examples = ["Shoes", "shoes"].map(id => query(id, [(3, [0.0]), (2, [1.0])]))
+  declared = [Signal { name: "b" }]
+  found = tune(declared, examples, Options { holdout: :named(["shoes"]) })
+  expect found.training.outcomes.map(outcome => outcome.query) == ["Shoes"]
+  expect "{found.formula}" == "-1 * b" and change_of(found.training) == "0.9567 to 1.0000"
+  expect found.held_out is some(side) and change_of(side) == "0.9567 to 1.0000"
+
+  in_capitals = Options { holdout: :named(["SHOES"]) }
+  expect tune(declared, examples, in_capitals) fails :unknown_query("SHOES")
 }
 
 test "a name with an operator is in parentheses in the formula, but not in the table" {

@@ -1,6 +1,6 @@
 // Worked cases of cross-validation. The title is frozen at 1, and extra starts at 0.
 import rankweights { CrossValidation, Folds, Limit, Options, Quality, Query, Report, Signal, tune }
-import /src/helpers { change, ids, query, short, title_and }
+import /src/helpers { allowing, change, change_of, frozen_at_1, ids, query, short, title_and }
 
 // A query whose id starts with u wants extra to go up, and one with d wants it to go down.
 fn example(id: Str) -> Query {
@@ -91,6 +91,18 @@ test "with no rounds, no fold converges and nothing is gained" {
   found = validation(tuned_in(opposed, max_rounds: 0))
   expect estimate_of(found) == "0.0000 (0.0000 to 0.0000) unclear" and unsteady(found).is_empty()
   expect found.folds.map(fold => fold.converged) == [false, false]
+}
+
+test "with every weight frozen, nothing moves or is dropped, and every fold converges" {
+  queries = List.filled_by(10, i => query("q{i}", [(3, [0.0]), (2, [1.0])]))
+  report = tune([frozen_at_1("b")], queries, Options { ..allowing(1), folds: :count(5) })
+  expect report.steps.is_empty() and report.drops.is_empty() and report.undone.is_empty()
+  expect report.converged and change_of(report.training) == "0.9134 to 0.9134"
+
+  found = validation(report)
+  expect found.folds.count(fold => fold.converged) == 5
+  expect change(found.before, found.after) == "0.9134 to 0.9134"
+  expect found.estimate.verdict == :unclear
 }
 
 test "a gain is only better if its interval is above zero" {

@@ -10,10 +10,10 @@ fn declared(changed: [Signal] = []) -> List<Signal> {
 }
 
 // Each query wants a positive weight for the signal that its id starts with.
-fn examples(words: Str) -> List<Query> {
+fn examples(words: Str, signals: Str = "a b c") -> List<Query> {
   ids(words).map(id => {
-    relevant = [1.0] + ["a", "b", "c"].map(name => F64(Int(id.starts_with(name))))
-    query(id, [(0, [1.0, 0.0, 0.0, 0.0]), (1, relevant)])
+    relevant = ids(signals).map(name => F64(Int(id.starts_with(name))))
+    query(id, [(0, [1.0] + relevant.map(_ => 0.0)), (1, [1.0] + relevant)])
   })
 }
 
@@ -115,9 +115,13 @@ test "the page lists the drops under its table of weights, in order" {
     """
 }
 
+fn paragraphs(report: Report) -> List<Text> {
+  "{report}".split_text("\n\n").map(paragraph => Text(paragraph))
+}
+
 // What the page has between its table of weights and its table of quality.
 fn paragraphs_under_weights(report: Report) -> List<Text> {
-  all = "{report}".split_text("\n\n").map(paragraph => Text(paragraph))
+  all = paragraphs(report)
   copy all[2..(all.find_where(each => each.starts_with("NDCG")) else panic("it's always there"))]
 }
 
@@ -143,4 +147,46 @@ test "each fold is shortened by the queries that it was tuned on" {
   expect found.folds.map(fold => fold.formula.weights[2]) == [0.0, 1.0]
   expect found.weights.filter(range => range.is_unsteady).map(range => range.signal) == ["b"]
   expect change(found.before, found.after) == "0.8155 to 0.9877"
+}
+
+test "a dropped or kept name with an operator has no parentheses" {
+  signals = [frozen_at_1("title"), Signal { name: "a/b" }, Signal { name: "c-d", start: 1.0 }]
+  report = tune(signals, examples("a1 b1 b2 b3", "a b"), allowing(0.2))
+  expect "{report.formula}" == "1 * title + 1 * (c-d)"
+  expect paragraphs_under_weights(report)
+    == ["Dropped: a/b.", "Kept, to rank no worse than the start: c-d."]
+}
+
+test "a fold's drop is undone by its own queries, and the report lists only the final formula's" {
+  signals = [frozen_at_1("title"), Signal { name: "a" }, Signal { name: "b", start: 1.0 }]
+  options = Options { ..allowing(0.2), folds: :listed([ids("a1 a2 b1"), ids("b2")]) }
+  report = tune(signals, examples("a1 a2 b1 b2", "a b"), options)
+  expect "{report.formula}" == "1 * title + 1 * a"
+  expect report.drops.map(drop => drop.signal) == ["b"] and report.undone == ["a"]
+  expect change_of(report.training) == "0.9077 to 0.9077"
+  expect report.suffered.map(setback => setback.query) == ids("b1 b2")
+
+  found = report.cross_validation else panic("folds were given")
+  expect found.folds.map(fold => "{fold.formula}") == ["1 * title + 1 * b", "1 * title + 1 * a"]
+  expect change(found.before, found.after) == "0.9077 to 0.8616"
+  expect found.suffered.map(loss => loss.query) == ["b2"]
+}
+
+test "the page has its paragraphs in order, with drops, a skipped query and folds" {
+  signals = [frozen_at_1("title")] + ids("a b").map(name => Signal { name, start: 1.0 })
+  options = Options { ..allowing(1), max_rounds: 0, folds: :count(2) }
+  report = tune(signals, examples("b1 b2", "a b") + [query("empty", [])], options)
+  expect paragraphs(report).map(paragraph => Text(paragraph.lines()[0])) == [
+    "score = 1 * title + 1 * b",
+    "signal  start  tuned",
+    "Dropped: a.",
+    "Kept, to rank no worse than the start: b.",
+    "NDCG             queries  before   after  better  worse",
+    "Tuning ran out of rounds, so more of them might help.",
+    "Skipped 1 query whose candidates don't differ in grade.",
+    "No query got worse.",
+    "Cross-validated gain: 0.0000 (0.0000 to 0.0000), too few queries.",
+    "2 folds ran out of rounds.",
+    "over the folds  lowest  highest",
+  ]
 }

@@ -1,6 +1,6 @@
 // Worked cases of where a weight moves to.
 import rankweights { Limit, Options, Query, Signal, tune }
-import /src/helpers { frozen_at_1, nothing_held_out, query, window }
+import /src/helpers { change_of, frozen_at_1, nothing_held_out, query, window }
 
 fn tuned_weight(examples: [Query], limit: Limit, options: Options) -> F64 {
   declared = [frozen_at_1("base"), Signal { name: "x", limit }]
@@ -136,4 +136,17 @@ test "a weight may sit on a crossing whose tie is just as good as its sides" {
   // A grade of 1 leads on each side of 2, and there all four tie, with a mean of 1.
   meeting = query("meeting", [(1, [6.0, 0.0]), (0, [4.0, 1.0]), (2, [2.0, 2.0]), (1, [0.0, 3.0])])
   expect tuned_weight(window(1.5, 2.5) + [meeting], :free, Options { cutoff: 1, digits: 1 }) == 2.0
+}
+
+test "a decaying signal can get a huge weight, where an age gets a modest one" {
+  fresh = Signal { name: "fresh", start: 1.0, limit: :helpful }
+  age = Signal { name: "age", limit: :harmful }
+  (signal, newer, older, expected) = each(
+    (fresh, 0.5.powi(100), 0.5.powi(110), "1 * text + 3e+30 * fresh"),
+    (age, 700.0, 770.0, "1 * text - 0.04 * age"),
+  )
+
+  pages = query("q", [(1, [1.0, newer]), (0, [2.0, older])])
+  found = tune([frozen_at_1("text"), signal], [pages], nothing_held_out)
+  expect "{found.formula}" == expected and change_of(found.training) == "0.6309 to 1.0000"
 }
