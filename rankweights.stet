@@ -11,9 +11,11 @@ import ./src/estimate
 import ./src/folds
 import ./src/formula
 import ./src/holdout
+import ./src/means
 import ./src/ndcg
 import ./src/options
 import ./src/queries
+import ./src/ranking
 import ./src/readable
 import ./src/report
 import ./src/results { Comparison }
@@ -29,7 +31,7 @@ pub type Options = options.Options
 pub type Holdout = holdout.Holdout
 pub type Percent = holdout.Percent
 pub type Folds = folds.Folds
-pub type Cutoff = ndcg.Cutoff
+pub type Cutoff = ranking.Cutoff
 pub type Digits = readable.Digits
 pub type Gain = options.Gain
 pub type Allowance = options.Allowance
@@ -37,7 +39,7 @@ pub type Allowance = options.Allowance
 // What comes out.
 pub type Report = report.Report
 pub type Formula = formula.Formula
-pub type Quality = ndcg.Quality
+pub type Quality = means.Quality
 pub type Results = results.Results
 pub type Outcome = results.Outcome
 pub type Setback = results.Setback

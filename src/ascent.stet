@@ -1,6 +1,7 @@
 // Coordinate ascent: moves one weight at a time for as long as that helps.
 import ./line_search
-import ./ndcg { Quality }
+import ./means { Quality }
+import ./ndcg
 import ./options { Options }
 import ./queries { Query }
 import ./signals { Signal }
@@ -32,7 +33,7 @@ pub spec fn are_settled(
   options: Options,
 ) -> Bool {
   to_beat = ndcg.total_points(weights, training, options.cutoff)
-    + (options.min_gain.units * ndcg.points_per_billionth + ndcg.slack) * training.size
+    + (options.min_gain.units * means.points_per_billionth + means.slack) * training.size
   every i, signal in signals {
     if i < count and signal.limit != :frozen {
       i128.min_value() <= to_beat <= i128.max_value()
@@ -51,7 +52,7 @@ pub fn ascend(signals: [Signal], training: [Query], options: Options) -> Ascent 
   // Quality rises by more than rounding could explain, once for each step.
   claim ndcg.total_points(result.weights, training, options.cutoff)
     >= ndcg.total_points(starts(signals), training, options.cutoff)
-      + result.steps.size * (ndcg.slack * training.size + 1)
+      + result.steps.size * (means.slack * training.size + 1)
   claim if result.steps.is_empty() { identical(result.weights, starts(signals)) }
 
   claim if result.converged {
@@ -65,19 +66,20 @@ pub fn ascend(signals: [Signal], training: [Query], options: Options) -> Ascent 
     steps_before = steps.size
     for i, signal in signals {
       invariant points == ndcg.total_points(weights, training, options.cutoff)
-        and points >= start_points + steps.size * (ndcg.slack * training.size + 1)
+        and points >= start_points + steps.size * (means.slack * training.size + 1)
       invariant steps.size >= steps_before
       invariant if steps.size == steps_before {
         are_settled(i, signals, weights, training, options)
       }
 
       if signal.limit == :frozen { continue }
-      to_beat = points + ndcg.total_of(options.min_gain, training.size) + ndcg.slack * training.size
+      to_beat =
+        points + means.total_of(options.min_gain, training.size) + means.slack * training.size
       move = line_search.find_move(
         weights, i, signal.limit, training, options.cutoff, options.digits, to_beat,
       ) else continue
 
-      quality = ndcg.mean(move.points, training.size)
+      quality = means.mean(move.points, training.size)
       steps.push(Step {
         round: round + 1,
         signal: signal.name,

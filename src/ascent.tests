@@ -70,8 +70,8 @@ test "the steps lead from the start to the result, and each one helps" (
     expect step.to.decimal_digits() is some((digits, _)) and digits.abs() < 1000
     weights[i] = step.to
     next_points = ndcg.total_points(weights, training, cutoff)
-    expect ndcg.beats(next_points, points, training.size)
-    expect step.quality == ndcg.mean(next_points, training.size)
+    expect means.beats(next_points, points, training.size)
+    expect step.quality == means.mean(next_points, training.size)
     points = next_points
   }
 

@@ -3,9 +3,11 @@ import ./ascent
 import ./estimate { Estimate }
 import ./folds { Division }
 import ./formula { Formula }
-import ./ndcg { Cutoff, Quality }
+import ./means { Quality }
+import ./ndcg
 import ./options { Options }
 import ./queries { Query }
+import ./ranking { Cutoff }
 import ./shortening
 import ./signals { Signal }
 
@@ -68,7 +70,7 @@ pub spec fn CrossValidation.has_true_means(
   })
 
   @before == ndcg.mean_quality(start, training, cutoff)
-    and ndcg.is_nearest(@after, total, training.size)
+    and means.is_nearest(@after, total, training.size)
 }
 
 // The training queries that aren't in this fold.
@@ -140,7 +142,7 @@ pub fn cross_validate(
   CrossValidation {
     folds: tuned,
     before: ndcg.mean_quality(start, training, options.cutoff),
-    after: ndcg.mean(points_after.sum(), training.size),
+    after: means.mean(points_after.sum(), training.size),
     outcomes,
     suffered,
     estimate: estimate.of_changes(outcomes.map(outcome => outcome.change())),

@@ -2,8 +2,11 @@
 //
 // Each candidate's score is then a straight line, and the ranking only changes where two lines
 // cross.
-import ./ndcg { Cutoff, Earnings, Worth, Yardstick }
+import ./earnings { Earnings }
+import ./means
+import ./ndcg { Yardstick }
 import ./queries { Query }
+import ./ranking { Cutoff, Worth }
 import ./readable
 import ./scores { Score, Scored }
 
@@ -97,7 +100,7 @@ pub fn profile(
 
     if gain == gain_before { continue }
     next_points = yardstick.points(gain)
-    if ndcg.are_equal(next_points, points) { continue }
+    if means.are_equal(next_points, points) { continue }
     changes.push(Change { at: together[0].at, points: next_points - points })
     points = next_points
   }
@@ -123,11 +126,11 @@ fn Profile.without_idle_meetings(self, tied_points: fn(F64) -> Int?) -> Profile 
     rest = rest[count..]
     net = meeting.sum(change => change.points)
     points += net
-    is_idle = ndcg.are_equal(points, points - net)
+    is_idle = means.are_equal(points, points - net)
       and meeting[count - 1].at.is_finite()
       and readable.roundest(first.at, meeting[count - 1].at, 15) is some(distance)
       and tied_points(distance) is some(tied)
-      and ndcg.are_equal(tied, points)
+      and means.are_equal(tied, points)
     if not is_idle { changes.extend(meeting) }
   }
 
@@ -142,12 +145,12 @@ pub fn is_on_crossing(weights: [F64], signal: Int, query: Query, cutoff: Cutoff)
   found = profile(weights, signal, direction, query, cutoff)
   passed = found.changes.filter(change => change.at < weights[signal].abs())
   promised = found.first_points + passed.sum(change => change.points)
-  not ndcg.are_equal(ndcg.points(weights, query, cutoff), promised)
+  not means.are_equal(ndcg.points(weights, query, cutoff), promised)
 }
 
 // Whether two candidates tie because they cross at this weight, and not just through rounding.
 fn has_meeting(weights: [F64], signal: Int, query: Query) -> Bool {
-  ranked = ndcg.ranking(weights, query)
+  ranked = ranking.best_first(weights, query)
   for place, entry in ranked {
     if not entry.ties_with_next { continue }
     a = query.candidates[entry.at].values
@@ -166,8 +169,8 @@ fn has_meeting(weights: [F64], signal: Int, query: Query) -> Bool {
   false
 }
 
-// Returns the lines as they rank just past zero, with ties as in ndcg.top. `others` are the weights
-// with this signal's at zero.
+// Returns the lines as they rank just past zero, with ties as in ranking.top. `others` are the
+// weights with this signal's at zero.
 fn ranked_lines(others: [F64], signal: Int, direction: Direction, query: Query) -> List<Line> {
   var lines = List.filled_by(query.candidates.size, at => {
     candidate = query.candidates[at]
@@ -175,7 +178,7 @@ fn ranked_lines(others: [F64], signal: Int, direction: Direction, query: Query) 
       candidate: at,
       base: scores.score(others, candidate.values),
       slope: scores.term(direction.sign * candidate.values[signal], others.size),
-      worth: ndcg.worth_of(candidate.grade),
+      worth: ranking.worth_of(candidate.grade),
     }
   })
 
@@ -191,7 +194,7 @@ fn base_of(line: Line) -> Scored { Scored { at: line.candidate, score: line.base
 fn slope_of(line: Line) -> Scored { Scored { at: line.candidate, score: line.slope } }
 
 fn share_worth(edit twins: [Line]) {
-  worth = ndcg.mean_worth(twins, line => line.worth)
+  worth = ranking.mean_worth(twins, line => line.worth)
   for edit line in twins { line.worth = worth }
 }
 

@@ -1,6 +1,6 @@
 import ./helpers { SignalIndex, SmallCutoff, SmallRows, SmallValue, floats, queries_of, query }
 
-const full = ndcg.full_points
+const full = means.full_points
 
 test "the quality changes where two candidates trade places" {
   // The scores are 3 and 2 * weight. They tie around 1.5, and the change comes where the tie ends.

@@ -1,5 +1,5 @@
 // Says how much some queries gained, and whether that stands out from their scatter.
-import ./ndcg { Quality }
+import ./means { Quality }
 
 pub table Verdict | title: Str {
   too_few_queries | "too few queries"

@@ -1,5 +1,5 @@
 // The examples and helpers that several files of tests share. The slow model is in model.tests.
-import ./ndcg { Quality }
+import ./means { Quality }
 import ./options { Allowance, Options }
 import ./queries { Candidate, Query }
 import ./results { Results }

@@ -1,8 +1,10 @@
 // Finds the best value for one weight while the others stay put.
 import parallel
 import ./crossings { Change, Direction, margin }
-import ./ndcg { Cutoff }
+import ./means
+import ./ndcg
 import ./queries { Query }
+import ./ranking { Cutoff }
 import ./readable { Digits }
 import ./scores
 import ./signals { Limit, max_magnitude }
@@ -73,22 +75,22 @@ fn best_move(
   proposal = best_weight(weights, signal, limit, queries, cutoff, digits, cuts)
   if proposal.points <= to_beat { return none }
   points = points_with(weights, signal, proposal.weight, queries, cutoff)
-  if points > to_beat and not ndcg.beats(proposal.points, points, queries.size) {
+  if points > to_beat and not means.beats(proposal.points, points, queries.size) {
     return Proposal { ..proposal, points }
   }
 
   // That weight is so large or so small that it falls short, so other sizes get their turn.
   zero = Proposal { weight: 0.0, points: points_with(weights, signal, 0.0, queries, cutoff) }
-  var best = if ndcg.beats(points, zero.points, queries.size) {
+  var best = if means.beats(points, zero.points, queries.size) {
     Proposal { ..proposal, points }
   } else {
     zero
   }
 
   for hope in best_of_each_size(weights, signal, limit, queries, cutoff, digits, cuts) {
-    if hope.points <= to_beat or not ndcg.beats(hope.points, best.points, queries.size) { break }
+    if hope.points <= to_beat or not means.beats(hope.points, best.points, queries.size) { break }
     measured = points_with(weights, signal, hope.weight, queries, cutoff)
-    if ndcg.beats(measured, best.points, queries.size) {
+    if means.beats(measured, best.points, queries.size) {
       best = Proposal { ..hope, points: measured }
     }
   }
@@ -127,10 +129,10 @@ fn best_weight(
   for direction in Direction.all {
     if not may_go(limit, direction) { continue }
     for interval in intervals(weights, signal, direction, queries, cutoff, cuts) {
-      if ndcg.beats(best.points, interval.points, queries.size) { continue }
+      if means.beats(best.points, interval.points, queries.size) { continue }
       weight = interval.readable_weight(direction, digits) else continue
       is_nearer = best.weight != 0.0 and (weight - current).abs() < (best.weight - current).abs()
-      if ndcg.beats(interval.points, best.points, queries.size) or is_nearer {
+      if means.beats(interval.points, best.points, queries.size) or is_nearer {
         best = Proposal { weight, points: interval.points }
       }
     }
@@ -169,7 +171,7 @@ fn best_of_each_size(
   // Promises that count as equal are made the same, so that only their sizes order them.
   found.sort_by(hope => -hope.points)
   for i in 1..found.size {
-    if not ndcg.beats(found[i - 1].points, found[i].points, queries.size) {
+    if not means.beats(found[i - 1].points, found[i].points, queries.size) {
       found[i].points = found[i - 1].points
     }
   }
@@ -207,7 +209,7 @@ fn best_between(
   var best: Proposal? = none
   for interval in all[all.partition_point(each => each.high <= low)..] {
     if interval.low >= high { break }
-    if best is some(known) and not ndcg.beats(interval.points, known.points, query_count) {
+    if best is some(known) and not means.beats(interval.points, known.points, query_count) {
       continue
     }
 

@@ -1,7 +1,7 @@
 import random
 import ./helpers { SignalIndex, SmallCutoff, SmallTable, SmallValue, floats, queries_of, query }
 
-const full = ndcg.full_points
+const full = means.full_points
 
 // With the first weight at 1, this query is right when the second is above `at`.
 fn wants_above(at: F64) -> Query { query("above {at}", [(0, [at, 0.0]), (1, [0.0, 1.0])]) }
@@ -130,7 +130,7 @@ test "no weight that the limit allows beats the proposal" (
     find_move(weights, signal, limit, examples, cutoff, 6, -1) else panic("any weight beats -1")
   weights[signal] = move.weight
   expect (ndcg.total_points(weights, examples, cutoff) - proposal.points).abs()
-    <= ndcg.slack * examples.size
+    <= means.slack * examples.size
 }
 
 // Generated tables are small. These queries are long enough for most candidates to be dropped as
@@ -159,7 +159,7 @@ test "on longer queries, the proposal is as good as it says and no round weight 
   for exponent in -7..=6 {
     for digit in -9..=9 {
       weights[signal] = F64.from_decimal(digit, exponent)
-      expect not ndcg.beats(
+      expect not means.beats(
         ndcg.total_points(weights, examples, cutoff),
         proposal.points,
         examples.size,

@@ -7,7 +7,7 @@ fn ranked(grades: [u8]) -> Query {
 }
 
 fn ndcg_of(grades: [u8], cutoff: Cutoff) -> F64 {
-  F64(points([1.0], ranked(grades), cutoff)) / F64(full_points)
+  F64(points([1.0], ranked(grades), cutoff)) / F64(means.full_points)
 }
 
 test "the textbook example has the textbook answer" {
@@ -18,19 +18,19 @@ test "the textbook example has the textbook answer" {
 }
 
 test "a perfect order gets full points, and one with nothing relevant on top gets none" {
-  expect points([1.0], ranked([255, 7, 7, 0]), each(1, 3, Int.max_value())) == full_points
+  expect points([1.0], ranked([255, 7, 7, 0]), each(1, 3, Int.max_value())) == means.full_points
   expect points([1.0], ranked([0, 0, 3]), 2) == 0
 }
 
 test "any order is perfect if the grades don't differ" {
-  expect points([1.0], ranked([]), 10) == full_points
-  expect points([1.0], ranked(List.filled(3, each(u8(0), u8(2)))), 10) == full_points
+  expect points([1.0], ranked([]), 10) == means.full_points
+  expect points([1.0], ranked(List.filled(3, each(u8(0), u8(2)))), 10) == means.full_points
 }
 
 test "a tie earns nothing from the order that the candidates came in" {
-  expect top([0.0], ranked([2, 1, 0]), 10).map(entry => entry.at) == [2, 1, 0]
-  expect top([0.0], ranked([0, 1, 2]), 10).map(entry => entry.at) == [0, 1, 2]
-  expect points([0.0], ranked(each([u8(2), 1, 0], [u8(0), 1, 2])), 1) == full_points / 2
+  expect ranking.top([0.0], ranked([2, 1, 0]), 10).map(entry => entry.at) == [2, 1, 0]
+  expect ranking.top([0.0], ranked([0, 1, 2]), 10).map(entry => entry.at) == [0, 1, 2]
+  expect points([0.0], ranked(each([u8(2), 1, 0], [u8(0), 1, 2])), 1) == means.full_points / 2
 }
 
 test "points agree with the formula for NDCG" (grades: List<u8>, cutoff: Cutoff) {
@@ -63,25 +63,14 @@ test "a place's share of an earlier place is exact, down to place 8,190" {
   for base in 2..=90 {
     for exponent in 2..=12 {
       if F64(base).powi(exponent) > 8191.0 { break }
-      expect yardstick.gain(worth_of(u8(exponent)), base.pow(exponent) - 2)
-        == yardstick.gain(worth_of(1), base - 2)
+      expect yardstick.gain(ranking.worth_of(u8(exponent)), base.pow(exponent) - 2)
+        == yardstick.gain(ranking.worth_of(1), base - 2)
     }
   }
-}
-
-test "a tie of up to 40 shares its grades exactly" {
-  size = each(2..=40)
-  tied = query("q", List.filled_by(size, i => (u8(Int(i == 0)), List.filled(1, 0.0))))
-  expect ranking([1.0], tied).sum(entry => entry.worth) == worth_of(1)
 }
 
 test "qualities that are equal by a law of logarithms count as equal" {
   // As log2(6) is 1 + log2(3), fifth place alone is worth second place out of the top two.
   alone = points([1.0], with_grades_at(6, [(5, 1)]), 5)
-  expect are_equal(alone, points([1.0], with_grades_at(6, [(2, 1), (6, 1)]), 5))
-}
-
-test "a mean is rounded to the nearest billionth, and equal ones that are halfway round alike" {
-  expect mean(full_points, 3) == 0.333_333_333 and mean(2 * full_points, 3) == 0.666_666_667
-  expect mean(full_points + each(-2048, 0, 2048), 1024) == 0.000_976_563
+  expect means.are_equal(alone, points([1.0], with_grades_at(6, [(2, 1), (6, 1)]), 5))
 }

@@ -1,6 +1,7 @@
 import ./folds { Folds }
 import ./holdout { Holdout }
-import ./ndcg { Cutoff, Quality }
+import ./means { Quality }
+import ./ranking { Cutoff }
 import ./readable { Digits }
 
 pub type Gain = Quality where 0 <= it <= 1

@@ -2,7 +2,7 @@ import unicode
 import ./ascent { Step }
 import ./cross_validation { CrossValidation, FoldOutcome, WeightRange }
 import ./formula { Formula }
-import ./ndcg { Quality }
+import ./means { Quality }
 import ./queries { Candidate }
 import ./results { Outcome, Results, Setback, Side, is_a_loss_in, lists_all_losses }
 import ./shortening { Drop }

@@ -1,7 +1,9 @@
 // Compares the starting weights with the tuned ones, query by query.
 import parallel
-import ./ndcg { Cutoff, Quality }
+import ./means { Quality }
+import ./ndcg
 import ./queries { Candidate, Query }
+import ./ranking { Cutoff }
 
 // One query's quality with the starting weights and with the tuned ones.
 pub data Outcome { query: Text, before: Quality, after: Quality }
@@ -119,12 +121,12 @@ pub fn top_candidates(weights: [F64], query: Query, cutoff: Cutoff) -> List<Cand
     any candidate in query.candidates { identical(listed, candidate) }
   }
 
-  ndcg.top(weights, query, cutoff).map(entry => query.candidates[entry.at])
+  ranking.top(weights, query, cutoff).map(entry => query.candidates[entry.at])
 }
 
 fn tied_places(weights: [F64], query: Query, cutoff: Cutoff) -> List<Int> {
   var places = List<Int>()
-  for place, entry in ndcg.top(weights, query, cutoff) {
+  for place, entry in ranking.top(weights, query, cutoff) {
     if entry.ties_with_next { places.push(place) }
   }
 

@@ -1,8 +1,10 @@
 // Shortens a tuned formula, by dropping the signals that hardly matter.
 import ./ascent
-import ./ndcg { Cutoff, Quality }
+import ./means { Quality }
+import ./ndcg
 import ./options { Options }
 import ./queries { Query }
+import ./ranking { Cutoff }
 import ./signals { Signal }
 
 // A signal whose weight was set to zero, the weight that it had, and the mean training quality
@@ -53,7 +55,7 @@ pub fn shorten(signals: [Signal], tuned: [F64], training: [Query], options: Opti
 
   claim if options.drop_allowance is some(allowed) {
     reached - ndcg.total_points(result.weights, training, options.cutoff)
-      <= (allowed.units * ndcg.points_per_billionth + ndcg.slack) * training.size
+      <= (allowed.units * means.points_per_billionth + means.slack) * training.size
   }
 
   claim identical(result.weights, tuned)
@@ -70,14 +72,15 @@ pub fn shorten(signals: [Signal], tuned: [F64], training: [Query], options: Opti
   // It doesn't stop while the next drop is within the allowance and no worse than the start.
   claim if options.drop_allowance is some(allowed)
       and cheapest_drop(signals, result.weights, training, options.cutoff) is some(next) {
-    reached - next.points > (allowed.units * ndcg.points_per_billionth + ndcg.slack) * training.size
+    reached - next.points
+        > (allowed.units * means.points_per_billionth + means.slack) * training.size
       or not is_no_worse(next.points, at_start, training.size)
   }
 
   var kept = Shortened { weights: tuned, drops: [] }
   allowance = options.drop_allowance else return kept
   lowest =
-    ndcg.total_points(tuned, training, options.cutoff) - ndcg.total_of(allowance, training.size)
+    ndcg.total_points(tuned, training, options.cutoff) - means.total_of(allowance, training.size)
   start_points = ndcg.total_points(ascent.starts(signals), training, options.cutoff)
 
   var trial = copy kept
@@ -88,11 +91,11 @@ pub fn shorten(signals: [Signal], tuned: [F64], training: [Query], options: Opti
         and not is_no_worse(dip.points, at_start, training.size))
 
     next = cheapest_drop(signals, trial.weights, training, options.cutoff) else return kept
-    if ndcg.beats(lowest, next.points, training.size) { return kept }
+    if means.beats(lowest, next.points, training.size) { return kept }
     trial.drops.push(Drop {
       signal: signals[next.at].name,
       weight: trial.weights[next.at],
-      quality: ndcg.mean(next.points, training.size),
+      quality: means.mean(next.points, training.size),
     })
 
     trial.weights[next.at] = 0.0
@@ -110,8 +113,8 @@ pub fn shorten(signals: [Signal], tuned: [F64], training: [Query], options: Opti
 fn is_no_worse(points: i128, start_points: i128, query_count: Int) -> Bool {
   require query_count > 0
 
-  not ndcg.beats(start_points, points, query_count)
-    and ndcg.mean(points, query_count) >= ndcg.mean(start_points, query_count)
+  not means.beats(start_points, points, query_count)
+    and means.mean(points, query_count) >= means.mean(start_points, query_count)
 }
 
 // The position of a signal, and the total points that the queries get without it.
@@ -132,11 +135,11 @@ fn cheapest_drop(signals: [Signal], weights: [F64], training: [Query], cutoff: C
     if signal.limit != :frozen and weights[i] != 0.0 {
       left = points_without(weights, i, training, cutoff)
       result is some(choice)
-        and left <= choice.points + ndcg.slack * training.size
+        and left <= choice.points + means.slack * training.size
         and (i <= choice.at or any j, rival in signals {
           rival.limit != :frozen
             and weights[j] != 0.0
-            and points_without(weights, j, training, cutoff) > left + ndcg.slack * training.size
+            and points_without(weights, j, training, cutoff) > left + means.slack * training.size
         })
     }
   }
@@ -162,7 +165,7 @@ fn cheapest_drop(signals: [Signal], weights: [F64], training: [Query], cutoff: C
   }
 
   best = try choices.max_by(choice => choice.points)
-  choices.last_where(choice => not ndcg.beats(best.points, choice.points, training.size))
+  choices.last_where(choice => not means.beats(best.points, choice.points, training.size))
 }
 
 fn points_without(weights: [F64], at: Int, training: [Query], cutoff: Cutoff) -> i128 {
