@@ -30,7 +30,7 @@ type Line { candidate: Int, base: Score, slope: Score, worth: Worth }
 
 // A line's rivals are the lines of another worth. When the weight is `at` this distance, one more
 // of them is above it, or one fewer. The line is named by its place in the ranking at zero.
-type Crossing { at: F64, line: Int, step: Int }
+type Crossing { at: F64, line: Int, more_above: Int }
 
 // Lines of one worth can trade places without changing the quality, so their order isn't followed.
 // The nth best of them is behind n of its own, and behind the nth smallest count of rivals.
@@ -51,18 +51,18 @@ fn Standings.new(lines: [Line], take rivals_above: List<Int>) -> Standings {
 // Follows a crossing, and returns how much more the lines of that worth now earn.
 fn Standings.shift(edit self, crossing: Crossing, worth: Worth, yardstick: Yardstick) -> Earnings {
   count = @rivals_above[crossing.line]
-  @rivals_above[crossing.line] += crossing.step
+  @rivals_above[crossing.line] += crossing.more_above
 
   // Of the lines with this count, the last one falls or the first one rises, which keeps the order.
   edit counts = @by_worth.get(worth) else panic("every line's worth is listed")
-  nth = if crossing.step > 0 {
+  nth = if crossing.more_above > 0 {
     counts.partition_point(each => each <= count) - 1
   } else {
     counts.partition_point(each => each < count)
   }
 
-  counts[nth] += crossing.step
-  yardstick.gain(worth, nth + counts[nth]).minus(yardstick.gain(worth, nth + count))
+  counts[nth] += crossing.more_above
+  yardstick.earnings(worth, nth + counts[nth]).minus(yardstick.earnings(worth, nth + count))
 }
 
 // No weight is taken near a change, so the profile only has one where the quality really differs.
@@ -77,9 +77,9 @@ pub fn profile(
   var others = copy weights
   others[signal] = 0.0
   lines = contenders(ranked_lines(others, signal, direction, query), cutoff)
-  var gain = Earnings {}
-  for place, line in lines { gain.add(yardstick.gain(line.worth, place)) }
-  first_points = yardstick.points(gain)
+  var earned = Earnings {}
+  for place, line in lines { earned.add(yardstick.earnings(line.worth, place)) }
+  first_points = yardstick.points(earned)
 
   var crossings = List<Crossing>(), rivals_above = List<Int>()
   for place, line in lines {
@@ -93,13 +93,13 @@ pub fn profile(
 
   var standings = Standings(lines, rivals_above), changes = List<Change>(), points = first_points
   for together in crossings.chunks_by(crossing => crossing.at) {
-    gain_before = gain
+    earned_before = earned
     for crossing in together {
-      gain.add(standings.shift(crossing, lines[crossing.line].worth, yardstick))
+      earned.add(standings.shift(crossing, lines[crossing.line].worth, yardstick))
     }
 
-    if gain == gain_before { continue }
-    next_points = yardstick.points(gain)
+    if earned == earned_before { continue }
+    next_points = yardstick.points(earned)
     if means.are_equal(next_points, points) { continue }
     changes.push(Change { at: together[0].at, points: next_points - points })
     points = next_points
@@ -238,8 +238,8 @@ fn follow(
     _ = keep_best(edit first_falls, cutoff, at, is_larger)
   }
 
-  for at in last_rises.unordered() { found.push(Crossing { at, line: place, step: -1 }) }
-  for at in first_falls.unordered() { found.push(Crossing { at, line: place, step: 1 }) }
+  for at in last_rises.unordered() { found.push(Crossing { at, line: place, more_above: -1 }) }
+  for at in first_falls.unordered() { found.push(Crossing { at, line: place, more_above: 1 }) }
   never_passed + last_rises.size
 }
 

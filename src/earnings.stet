@@ -1,14 +1,15 @@
 // Adds up exactly what candidates earn in their places, which is the DCG in NDCG.
 import ./ranking { Worth }
 
-// A discount is a whole number of coarse steps, and first place has this many. What's left over is
-// rounded to fine steps, of which a coarse one has as many again.
-const first_place_steps = 1e9
+// A discount is a whole number of coarse parts, and first place has this many. What's left over is
+// rounded to fine parts, of which a coarse one has as many again.
+const first_place_parts = 1e9
 
 // Each number up to 12 divides this, so a half or a third of a discount is exact.
-const units_per_step = 27_720
+const units_per_part = 27_720
 
-// Discounted gain. It's exact, so it takes two numbers to be fine enough without overflowing.
+// A sum of worths times discounts. It's exact, so it takes two numbers to be fine enough without
+// overflowing.
 pub data Earnings { coarse: i128 = 0, fine: i128 = 0 }
 
 pub fn Earnings.add(edit self, more: Earnings) {
@@ -20,7 +21,7 @@ pub fn Earnings.minus(self, other: Earnings) -> Earnings {
   Earnings { coarse: @coarse - other.coarse, fine: @fine - other.fine }
 }
 
-pub fn Earnings.to_float(self) -> F64 { F64(@coarse) + F64(@fine) / first_place_steps }
+pub fn Earnings.to_float(self) -> F64 { F64(@coarse) + F64(@fine) / first_place_parts }
 
 pub type Discount { coarse: Int = 0, fine: Int = 0 }
 
@@ -29,16 +30,16 @@ pub fn Discount.times(self, worth: Worth) -> Earnings {
 }
 
 // Place p, counting from 0, is discounted by log2(p + 2). So where p + 2 is the kth power of a
-// base, it earns 1/k of what the base's place does. Those shares are kept exact, or else two
-// rankings that are equally good could come out a billionth apart.
+// base, it earns 1/k of what the base's place does. Those shares are kept exact, so that two
+// rankings that are equally good get the very same points.
 pub fn discounts_of(place_count: Size) -> List<Discount> {
   var discounts = List.filled(place_count, Discount {})
   for place in 0..place_count {
     if discounts[place].coarse != 0 { continue }
     base = place + 2
-    steps = first_place_steps / F64(base).log2()
-    coarse = units_of(steps)
-    fine = units_of((steps - steps.round()) * first_place_steps)
+    parts = first_place_parts / F64(base).log2()
+    coarse = units_of(parts)
+    fine = units_of((parts - parts.round()) * first_place_parts)
     discounts[place] = Discount { coarse, fine }
 
     var power = base * base, exponent = 2
@@ -52,6 +53,6 @@ pub fn discounts_of(place_count: Size) -> List<Discount> {
   discounts
 }
 
-fn units_of(steps: F64) -> Int {
-  (steps.round().to_int() else panic("it's at most 1e9")) * units_per_step
+fn units_of(parts: F64) -> Int {
+  (parts.round().to_int() else panic("it's at most 1e9")) * units_per_part
 }

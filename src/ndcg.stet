@@ -6,40 +6,40 @@ import ./means { Quality }
 import ./queries { Query }
 import ./ranking { Cutoff, Worth }
 
-// Turns the places of one query's candidates into points.
-pub type Yardstick { discounts: List<Discount>, ideal_gain: F64 }
+// Turns the places of one query's candidates into points. `ideal` is what the best order earns.
+pub type Yardstick { discounts: List<Discount>, ideal: F64 }
 
 pub fn Yardstick.new(query: Query, cutoff: Cutoff) -> Yardstick {
   discounts = earnings.discounts_of(min(cutoff, query.candidates.size))
   var grades = query.candidates.map(candidate => candidate.grade)
   grades.sort()
   grades.reverse()
-  var ideal_gain = Earnings {}
-  for place, each in discounts { ideal_gain.add(each.times(ranking.worth_of(grades[place]))) }
-  Yardstick { discounts, ideal_gain: ideal_gain.to_float() }
+  var ideal = Earnings {}
+  for place, each in discounts { ideal.add(each.times(ranking.worth_of(grades[place]))) }
+  Yardstick { discounts, ideal: ideal.to_float() }
 }
 
 // What a candidate of this worth earns in this place.
-pub fn Yardstick.gain(self, worth: Worth, place: Int) -> Earnings {
+pub fn Yardstick.earnings(self, worth: Worth, place: Int) -> Earnings {
   if place < @discounts.size { @discounts[place].times(worth) } else { Earnings {} }
 }
 
-// The points of a ranking whose candidates earn `gain` between them.
-pub fn Yardstick.points(self, gain: Earnings) -> Int {
+// The points of a ranking whose candidates have `earned` this between them.
+pub fn Yardstick.points(self, earned: Earnings) -> Int {
   // If every grade is 0, no ranking could be better.
-  if @ideal_gain == 0.0 { return means.full_points }
-  share = gain.to_float() / @ideal_gain
-  (share * F64(means.full_points)).round().to_int() else panic("the ideal gain is positive")
+  if @ideal == 0.0 { return means.full_points }
+  share = earned.to_float() / @ideal
+  (share * F64(means.full_points)).round().to_int() else panic("the best order earns something")
 }
 
 pub fn points(weights: [F64], query: Query, cutoff: Cutoff) -> Int {
   yardstick = Yardstick(query, cutoff)
-  var gain = Earnings {}
+  var earned = Earnings {}
   for place, entry in ranking.top(weights, query, cutoff) {
-    gain.add(yardstick.gain(entry.worth, place))
+    earned.add(yardstick.earnings(entry.worth, place))
   }
 
-  yardstick.points(gain)
+  yardstick.points(earned)
 }
 
 pub fn total_points(weights: [F64], queries: [Query], cutoff: Cutoff) -> i128 {

@@ -63,8 +63,8 @@ test "a place's share of an earlier place is exact, down to place 8,190" {
   for base in 2..=90 {
     for exponent in 2..=12 {
       if F64(base).powi(exponent) > 8191.0 { break }
-      expect yardstick.gain(ranking.worth_of(u8(exponent)), base.pow(exponent) - 2)
-        == yardstick.gain(ranking.worth_of(1), base - 2)
+      expect yardstick.earnings(ranking.worth_of(u8(exponent)), base.pow(exponent) - 2)
+        == yardstick.earnings(ranking.worth_of(1), base - 2)
     }
   }
 }

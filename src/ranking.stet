@@ -7,7 +7,7 @@ pub type Cutoff = Int where it >= 1
 
 // A candidate's worth is the mean grade of those that it ties with, itself included. Counting that
 // in place of its grade gives the mean NDCG over every order of the tie. It's a whole number of
-// units, so that gains add up exactly, and a tie within one grade is worth just that grade.
+// units, so that earnings add up exactly, and a tie within one grade is worth just that grade.
 pub type Worth = Int
 
 // Each number up to 40 divides this, so the mean of a tie of that size is exact.
