@@ -294,7 +294,7 @@ pub fn tune(signals: [Signal], queries: [Query], options: Options = Options {}) 
 
   comparison = Comparison {
     start: ascent.starts(signals),
-    tuned: shortened.weights,
+    final: shortened.weights,
     cutoff: options.cutoff,
   }
 

@@ -32,15 +32,15 @@ test "lines that only rounding sets apart stay tied" {
     == Profile { first_points: full / 2, changes: [] }
 }
 
-test "a chain of tied slopes makes no crossing behind zero" {
-  // The outer slopes only tie through the middle one, and the steepest starts a hair higher.
-  step = 3.0 * F64.epsilon()
-  chain = query("q", [(0, [0.3, 1.0]), (1, [0.3, 1.0 + step]), (2, [0.1 + 0.2, 1.0 + 2.0 * step])])
-  expect profile([1.0, 0.0], 1, :up, chain, 3).changes.is_empty()
+test "lines that start equal on paper rank by their slopes, and never cross" {
+  // The slopes are just too far apart to tie, and rounding starts the steepest a hair higher.
+  gap = 3.0 * F64.epsilon()
+  fan = query("q", [(0, [0.3, 1.0]), (1, [0.3, 1.0 + gap]), (2, [0.1 + 0.2, 1.0 + 2.0 * gap])])
+  expect profile([1.0, 0.0], 1, :up, fan, 3).changes.is_empty()
 }
 
-test "lines that only tie through a third one part when it moves away" {
-  // At zero the first score is 1 - 1, whose noise covers both of the others.
+test "tiny scores keep their order beside one whose large terms cancel" {
+  // At zero the first score is 1 - 1, whose noise covers both of the others but ties neither.
   rows: List<(u8, List<F64>)> = [
     (0, [1.0, 1.0, -1.0]),
     (0, [1e-20, 0.0, 0.0]),

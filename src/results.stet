@@ -1,11 +1,11 @@
-// Compares the starting weights with the tuned ones, query by query.
+// Compares the starting weights with the final ones, query by query.
 import parallel
 import ./means { Quality }
 import ./ndcg
 import ./queries { Candidate, Query }
 import ./ranking { Cutoff }
 
-// One query's quality with the starting weights and with the tuned ones.
+// One query's quality with the starting weights and with the final ones.
 pub data Outcome { query: Text, before: Quality, after: Quality }
 
 // The mean quality of some queries, and the outcome for each, in the order that they were given.
@@ -51,28 +51,29 @@ pub spec fn is_a_loss_in(setback: Setback, outcomes: [Outcome]) -> Bool {
   setback.after < setback.before and any outcome in outcomes { setback.tells_of(outcome) }
 }
 
-pub data Comparison { start: List<F64>, tuned: List<F64>, cutoff: Cutoff }
+// The final weights are those that are left after any drops.
+pub data Comparison { start: List<F64>, final: List<F64>, cutoff: Cutoff }
 
 pub fn Comparison.results(self, queries: [Query]) -> Results {
   require not queries.is_empty()
 
   claim result.before == ndcg.mean_quality(@start, queries, @cutoff)
-  claim result.after == ndcg.mean_quality(@tuned, queries, @cutoff)
+  claim result.after == ndcg.mean_quality(@final, queries, @cutoff)
   claim result.outcomes.size == queries.size
   claim every i, query in queries {
     result.outcomes[i].query == query.id
       and result.outcomes[i].before == ndcg.quality(@start, query, @cutoff)
-      and result.outcomes[i].after == ndcg.quality(@tuned, query, @cutoff)
+      and result.outcomes[i].after == ndcg.quality(@final, query, @cutoff)
   }
 
   Results {
     before: ndcg.mean_quality(@start, queries, @cutoff),
-    after: ndcg.mean_quality(@tuned, queries, @cutoff),
+    after: ndcg.mean_quality(@final, queries, @cutoff),
     outcomes: parallel.map(queries, query => {
       Outcome {
         query: query.id,
         before: ndcg.quality(@start, query, @cutoff),
-        after: ndcg.quality(@tuned, query, @cutoff),
+        after: ndcg.quality(@final, query, @cutoff),
       }
     }),
   }
@@ -93,7 +94,7 @@ pub fn Comparison.setbacks(
     any i in 0..queries.size {
       setback.query == outcomes[i].query
         and identical(setback.top_before, top_candidates(@start, queries[i], @cutoff))
-        and identical(setback.top_after, top_candidates(@tuned, queries[i], @cutoff))
+        and identical(setback.top_after, top_candidates(@final, queries[i], @cutoff))
     }
   }
 
@@ -106,9 +107,9 @@ pub fn Comparison.setbacks(
       before: outcome.before,
       after: outcome.after,
       top_before: top_candidates(@start, queries[i], @cutoff),
-      top_after: top_candidates(@tuned, queries[i], @cutoff),
+      top_after: top_candidates(@final, queries[i], @cutoff),
       ties_before: tied_places(@start, queries[i], @cutoff),
-      ties_after: tied_places(@tuned, queries[i], @cutoff),
+      ties_after: tied_places(@final, queries[i], @cutoff),
     })
   }
 

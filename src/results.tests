@@ -1,7 +1,7 @@
 import ./helpers { query }
 
 // The weights go from all on the first signal to all on the second.
-const comparison = Comparison { start: [1.0, 0.0], tuned: [0.0, 1.0], cutoff: 1 }
+const comparison = Comparison { start: [1.0, 0.0], final: [0.0, 1.0], cutoff: 1 }
 
 fn examples() -> List<Query> {
   [
