@@ -9,6 +9,7 @@ import ./queries { Query }
 import ./ranking { Cutoff, Worth }
 import ./readable
 import ./scores { Score, Scored }
+import ./signals { with_weight }
 
 pub table Direction | sign: F64 {
   up                | 1.0
@@ -74,8 +75,7 @@ pub fn profile(
   cutoff: Cutoff,
 ) -> Profile {
   yardstick = Yardstick(query, cutoff)
-  var others = copy weights
-  others[signal] = 0.0
+  others = with_weight(weights, signal, 0.0)
   lines = contenders(ranked_lines(others, signal, direction, query), cutoff)
   var earned = Earnings {}
   for place, line in lines { earned.add(yardstick.earnings(line.worth, place)) }
@@ -107,8 +107,7 @@ pub fn profile(
 
   found = Profile { first_points, changes }
   found.without_idle_meetings(distance => {
-    var trial = copy weights
-    trial[signal] = direction.sign * distance
+    trial = with_weight(weights, signal, direction.sign * distance)
     if has_meeting(trial, signal, query) { ndcg.points(trial, query, cutoff) } else { none }
   })
 }

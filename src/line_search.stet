@@ -7,7 +7,7 @@ import ./queries { Query }
 import ./ranking { Cutoff }
 import ./readable { Digits }
 import ./scores
-import ./signals { Limit, max_magnitude }
+import ./signals { Limit, max_magnitude, with_weight }
 
 // A weight, and the total points that the queries get with it, or are expected to.
 pub data Proposal { weight: F64, points: i128 }
@@ -35,15 +35,14 @@ pub fn find_move(
   claim if result is some(move) {
     keeps_sign(limit, move.weight)
       and move.points > to_beat
-      and move.points == points_with(weights, signal, move.weight, queries, cutoff)
+      and move.points == ndcg.total_with(weights, signal, move.weight, queries, cutoff)
   }
 
   // A weight may land on a crossing that only its tie shows. The interval is then cut there too.
   var cuts = List<F64>()
   loop {
     move = try best_move(weights, signal, limit, queries, cutoff, digits, to_beat, cuts)
-    var trial = copy weights
-    trial[signal] = move.weight
+    trial = with_weight(weights, signal, move.weight)
     landings =
       parallel.map(queries, query => crossings.is_on_crossing(trial, signal, query, cutoff))
     if not landings.has(true) { return move }
@@ -67,20 +66,20 @@ fn best_move(
   claim if result is some(move) {
     keeps_sign(limit, move.weight)
       and move.points > to_beat
-      and move.points == points_with(weights, signal, move.weight, queries, cutoff)
+      and move.points == ndcg.total_with(weights, signal, move.weight, queries, cutoff)
   }
 
   // The crossings don't show where rounding ties two scores, so a weight may get less than they
   // promise. It may get more too, but that's no reason to move, so a poor promise isn't measured.
   proposal = best_weight(weights, signal, limit, queries, cutoff, digits, cuts)
   if proposal.points <= to_beat { return none }
-  points = points_with(weights, signal, proposal.weight, queries, cutoff)
+  points = ndcg.total_with(weights, signal, proposal.weight, queries, cutoff)
   if points > to_beat and not means.beats(proposal.points, points, queries.size) {
     return Proposal { ..proposal, points }
   }
 
   // That weight is so large or so small that it falls short, so other sizes get their turn.
-  zero = Proposal { weight: 0.0, points: points_with(weights, signal, 0.0, queries, cutoff) }
+  zero = Proposal { weight: 0.0, points: ndcg.total_with(weights, signal, 0.0, queries, cutoff) }
   var best = if means.beats(points, zero.points, queries.size) {
     Proposal { ..proposal, points }
   } else {
@@ -89,7 +88,7 @@ fn best_move(
 
   for hope in best_of_each_size(weights, signal, limit, queries, cutoff, digits, cuts) {
     if hope.points <= to_beat or not means.beats(hope.points, best.points, queries.size) { break }
-    measured = points_with(weights, signal, hope.weight, queries, cutoff)
+    measured = ndcg.total_with(weights, signal, hope.weight, queries, cutoff)
     if means.beats(measured, best.points, queries.size) {
       best = Proposal { ..hope, points: measured }
     }
@@ -100,13 +99,6 @@ fn best_move(
 
 spec fn keeps_sign(limit: Limit, weight: F64) -> Bool {
   (if limit == :helpful { weight >= 0.0 }) and (if limit == :harmful { weight <= 0.0 })
-}
-
-// The total points that the queries get if one weight is changed.
-fn points_with(weights: [F64], signal: Int, weight: F64, queries: [Query], cutoff: Cutoff) -> i128 {
-  var trial = copy weights
-  trial[signal] = weight
-  ndcg.total_points(trial, queries, cutoff)
 }
 
 // Returns a readable weight from the best interval that has one. If several are as good, it prefers
@@ -125,7 +117,11 @@ fn best_weight(
   claim keeps_sign(limit, result.weight)
 
   current = weights[signal]
-  var best = Proposal { weight: 0.0, points: points_with(weights, signal, 0.0, queries, cutoff) }
+  var best = Proposal {
+    weight: 0.0,
+    points: ndcg.total_with(weights, signal, 0.0, queries, cutoff),
+  }
+
   for direction in Direction.all {
     if not may_go(limit, direction) { continue }
     for interval in intervals(weights, signal, direction, queries, cutoff, cuts) {
@@ -183,8 +179,8 @@ fn best_of_each_size(
 // A weight of this power of ten adds far less to any score than rounding does, so every smaller one
 // ranks alike.
 fn negligible_exponent(weights: [F64], signal: Int, queries: [Query]) -> Int {
-  var others = copy weights, least_noise = 1.0, steepest = 0.0
-  others[signal] = 0.0
+  others = with_weight(weights, signal, 0.0)
+  var least_noise = 1.0, steepest = 0.0
   for query in queries {
     for candidate in query.candidates {
       noise = scores.score(others, candidate.values).noise

@@ -5,6 +5,7 @@ import ./earnings { Discount, Earnings }
 import ./means { Quality }
 import ./queries { Query }
 import ./ranking { Cutoff, Worth }
+import ./signals { with_weight }
 
 // Turns the places of one query's candidates into points. `ideal` is what the best order earns.
 pub type Yardstick { discounts: List<Discount>, ideal: F64 }
@@ -44,6 +45,17 @@ pub fn points(weights: [F64], query: Query, cutoff: Cutoff) -> Int {
 
 pub fn total_points(weights: [F64], queries: [Query], cutoff: Cutoff) -> i128 {
   parallel.map(queries, query => i128(points(weights, query, cutoff))).sum()
+}
+
+// The total points that the queries get if one weight is changed.
+pub fn total_with(
+  weights: [F64],
+  signal: Int,
+  weight: F64,
+  queries: [Query],
+  cutoff: Cutoff,
+) -> i128 {
+  total_points(with_weight(weights, signal, weight), queries, cutoff)
 }
 
 pub fn quality(weights: [F64], query: Query, cutoff: Cutoff) -> Quality {

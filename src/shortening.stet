@@ -128,18 +128,19 @@ fn cheapest_drop(signals: [Signal], weights: [F64], training: [Query], cutoff: C
     0 <= choice.at < signals.size
       and signals[choice.at].limit != :frozen
       and weights[choice.at] != 0.0
-      and choice.points == points_without(weights, choice.at, training, cutoff)
+      and choice.points == ndcg.total_with(weights, choice.at, 0.0, training, cutoff)
   }
 
   claim every i, signal in signals {
     if signal.limit != :frozen and weights[i] != 0.0 {
-      left = points_without(weights, i, training, cutoff)
+      left = ndcg.total_with(weights, i, 0.0, training, cutoff)
       result is some(choice)
         and left <= choice.points + means.slack * training.size
         and (i <= choice.at or any j, rival in signals {
           rival.limit != :frozen
             and weights[j] != 0.0
-            and points_without(weights, j, training, cutoff) > left + means.slack * training.size
+            and ndcg.total_with(weights, j, 0.0, training, cutoff)
+              > left + means.slack * training.size
         })
     }
   }
@@ -156,20 +157,14 @@ fn cheapest_drop(signals: [Signal], weights: [F64], training: [Query], cutoff: C
       0 <= choice.at < at
         and signals[choice.at].limit != :frozen
         and weights[choice.at] != 0.0
-        and choice.points == points_without(weights, choice.at, training, cutoff)
+        and choice.points == ndcg.total_with(weights, choice.at, 0.0, training, cutoff)
         and every earlier in 0..k { choices[earlier].at < choice.at }
     }
 
     if signal.limit == :frozen or weights[at] == 0.0 { continue }
-    choices.push(Choice { at, points: points_without(weights, at, training, cutoff) })
+    choices.push(Choice { at, points: ndcg.total_with(weights, at, 0.0, training, cutoff) })
   }
 
   best = try choices.max_by(choice => choice.points)
   choices.last_where(choice => not means.beats(best.points, choice.points, training.size))
-}
-
-fn points_without(weights: [F64], at: Int, training: [Query], cutoff: Cutoff) -> i128 {
-  var others = copy weights
-  others[at] = 0.0
-  ndcg.total_points(others, training, cutoff)
 }

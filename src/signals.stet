@@ -17,6 +17,15 @@ pub fn Signal.allows(self, weight: F64) -> Bool {
   }
 }
 
+// A copy of the weights in which the signal at this position has another.
+pub fn with_weight(weights: [F64], signal: Int, weight: F64) -> List<F64> {
+  claim identical(result, weights.with_item_at(signal, weight))
+
+  var changed = copy weights
+  changed[signal] = weight
+  changed
+}
+
 // No weight or value is further from zero than this, so no score can overflow an F64.
 pub const max_magnitude = 1e100
 
