@@ -33,7 +33,7 @@ pub spec fn are_settled(
   options: Options,
 ) -> Bool {
   to_beat = ndcg.total_points(weights, training, options.cutoff)
-    + (options.min_gain.units * means.points_per_billionth + means.slack) * training.size
+    + options.min_gain.units * means.points_per_billionth * training.size
   every i, signal in signals {
     if i < count and signal.limit != :frozen {
       i128.min_value() <= to_beat <= i128.max_value()
@@ -73,8 +73,7 @@ pub fn ascend(signals: [Signal], training: [Query], options: Options) -> Ascent 
       }
 
       if signal.limit == :frozen { continue }
-      to_beat =
-        points + means.total_of(options.min_gain, training.size) + means.slack * training.size
+      to_beat = points + means.total_of(options.min_gain, training.size)
       move = line_search.find_move(
         weights, i, signal.limit, training, options.cutoff, options.digits, to_beat,
       ) else continue

@@ -19,8 +19,7 @@ type Interval { low: F64, high: F64, points: i128 }
 const min_exponent = -323
 const max_exponent = 99
 
-// Returns the best readable weight and the points that it really gets, if that's more than
-// `to_beat`.
+// Returns the best readable weight and the points that it really gets, if those beat `to_beat`.
 pub fn find_move(
   weights: [F64],
   signal: Int,
@@ -34,7 +33,7 @@ pub fn find_move(
 
   claim if result is some(move) {
     keeps_sign(limit, move.weight)
-      and move.points > to_beat
+      and move.points > to_beat + means.slack * queries.size
       and move.points == ndcg.total_with(weights, signal, move.weight, queries, cutoff)
   }
 
@@ -65,16 +64,17 @@ fn best_move(
 
   claim if result is some(move) {
     keeps_sign(limit, move.weight)
-      and move.points > to_beat
+      and move.points > to_beat + means.slack * queries.size
       and move.points == ndcg.total_with(weights, signal, move.weight, queries, cutoff)
   }
 
   // The crossings don't show where rounding ties two scores, so a weight may get less than they
   // promise. It may get more too, but that's no reason to move, so a poor promise isn't measured.
   proposal = best_weight(weights, signal, limit, queries, cutoff, digits, cuts)
-  if proposal.points <= to_beat { return none }
+  if not means.beats(proposal.points, to_beat, queries.size) { return none }
   points = ndcg.total_with(weights, signal, proposal.weight, queries, cutoff)
-  if points > to_beat and not means.beats(proposal.points, points, queries.size) {
+  if means.beats(points, to_beat, queries.size)
+      and not means.beats(proposal.points, points, queries.size) {
     return Proposal { ..proposal, points }
   }
 
@@ -87,14 +87,14 @@ fn best_move(
   }
 
   for hope in best_of_each_size(weights, signal, limit, queries, cutoff, digits, cuts) {
-    if hope.points <= to_beat or not means.beats(hope.points, best.points, queries.size) { break }
+    if not means.beats(hope.points, max(to_beat, best.points), queries.size) { break }
     measured = ndcg.total_with(weights, signal, hope.weight, queries, cutoff)
     if means.beats(measured, best.points, queries.size) {
       best = Proposal { ..hope, points: measured }
     }
   }
 
-  if best.points > to_beat { best } else { none }
+  if means.beats(best.points, to_beat, queries.size) { best } else { none }
 }
 
 spec fn keeps_sign(limit: Limit, weight: F64) -> Bool {

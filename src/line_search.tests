@@ -126,8 +126,8 @@ test "no weight that the limit allows beats the proposal" (
   }
 
   expect (F64(proposal.points) / F64(full) - best).abs() < 1e-7
-  move =
-    find_move(weights, signal, limit, examples, cutoff, 6, -1) else panic("any weight beats -1")
+  move = find_move(weights, signal, limit, examples, cutoff, 6, -full)
+    else panic("any weight beats that")
   weights[signal] = move.weight
   expect (ndcg.total_points(weights, examples, cutoff) - proposal.points).abs()
     <= means.slack * examples.size
