@@ -1,4 +1,5 @@
 // Coordinate ascent: moves one weight at a time for as long as that helps.
+import ./axis { Axis }
 import ./line_search
 import ./means { Quality }
 import ./ndcg
@@ -36,10 +37,17 @@ pub spec fn are_settled(
     + options.min_gain.units * means.points_per_billionth * training.size
   every i, signal in signals {
     if i < count and signal.limit != :frozen {
+      axis = Axis {
+        weights,
+        signal: i,
+        limit: signal.limit,
+        queries: training,
+        cutoff: options.cutoff,
+        digits: options.digits,
+      }
+
       i128.min_value() <= to_beat <= i128.max_value()
-        and line_search.find_move(
-          weights, i, signal.limit, training, options.cutoff, options.digits, to_beat,
-        ) is none
+        and line_search.find_move(axis, to_beat) is none
     }
   }
 }
@@ -73,10 +81,17 @@ pub fn ascend(signals: [Signal], training: [Query], options: Options) -> Ascent 
       }
 
       if signal.limit == :frozen { continue }
+      axis = Axis {
+        weights,
+        signal: i,
+        limit: signal.limit,
+        queries: training,
+        cutoff: options.cutoff,
+        digits: options.digits,
+      }
+
       to_beat = points + means.total_of(options.min_gain, training.size)
-      move = line_search.find_move(
-        weights, i, signal.limit, training, options.cutoff, options.digits, to_beat,
-      ) else continue
+      move = line_search.find_move(axis, to_beat) else continue
 
       quality = means.mean(move.points, training.size)
       steps.push(Step {

@@ -1,5 +1,8 @@
 import random
 import ./helpers { SignalIndex, SmallCutoff, SmallTable, SmallValue, floats, queries_of, query }
+import ./queries { Query }
+import ./readable { Digits }
+import ./signals { Limit }
 
 const full = means.full_points
 
@@ -9,7 +12,7 @@ fn wants_above(at: F64) -> Query { query("above {at}", [(0, [at, 0.0]), (1, [0.0
 fn wants_below(at: F64) -> Query { query("below {at}", [(1, [at, 0.0]), (0, [0.0, 1.0])]) }
 
 fn search(queries: [Query], limit: Limit = :free, digits: Digits = 3, from: F64 = 0.0) -> Proposal {
-  best_weight([1.0, from], 1, limit, queries, 1, digits, [])
+  propose(Axis { weights: [1.0, from], signal: 1, limit, queries, cutoff: 1, digits }, [])
 }
 
 test "it finds the one interval that suits every query" {
@@ -66,7 +69,9 @@ test "a weight can't break a tie by how it's rounded" {
   ]
 
   examples = [query("q", rows)]
-  proposal = best_weight([0.0, -3.0, -3.0], 0, :helpful, examples, 3, 6, [])
+  weights = [0.0, -3.0, -3.0]
+  axis = Axis { weights, signal: 0, limit: :helpful, queries: examples, cutoff: 3, digits: 6 }
+  proposal = propose(axis, [])
   expect proposal.points < full
   expect ndcg.total_points([proposal.weight, -3.0, -3.0], examples, 3) == proposal.points
 }
@@ -112,7 +117,8 @@ test "no weight that the limit allows beats the proposal" (
   if limit == :frozen { return }
   examples = queries_of(small).filter(example => example.is_informative())
   var weights = floats(start)
-  proposal = best_weight(weights, signal, limit, examples, cutoff, 6, [])
+  axis = Axis { weights, signal, limit, queries: examples, cutoff, digits: 6 }
+  proposal = propose(axis, [])
 
   // Lines cross at multiples of 1/60, up to 36. So the odd 120ths are a point between each two
   // crossings. A weight may take one of those, or zero.
@@ -126,8 +132,7 @@ test "no weight that the limit allows beats the proposal" (
   }
 
   expect (F64(proposal.points) / F64(full) - best).abs() < 1e-7
-  move = find_move(weights, signal, limit, examples, cutoff, 6, -full)
-    else panic("any weight beats that")
+  move = find_move(axis, -full) else panic("any weight beats that")
   weights[signal] = move.weight
   expect (ndcg.total_points(weights, examples, cutoff) - proposal.points).abs()
     <= means.slack * examples.size
@@ -152,7 +157,8 @@ test "on longer queries, the proposal is as good as it says and no round weight 
   }
 
   var weights = scales.map(scale => rng.normal() / scale)
-  proposal = best_weight(weights, signal, :free, examples, cutoff, 1, [])
+  axis = Axis { weights, signal, limit: :free, queries: examples, cutoff, digits: 1 }
+  proposal = propose(axis, [])
   weights[signal] = proposal.weight
   expect ndcg.total_points(weights, examples, cutoff) == proposal.points
 
