@@ -8,7 +8,7 @@ import ./ndcg { Yardstick }
 import ./queries { Query }
 import ./ranking { Cutoff, Worth }
 import ./readable
-import ./scores { Score, Scored }
+import ./scores { Gap, Score, Scored }
 import ./signals { with_weight }
 
 pub table Direction | sign: F64 {
@@ -263,11 +263,19 @@ fn keep_best(
 fn is_smaller(a: F64, b: F64) -> Bool { a < b }
 fn is_larger(a: F64, b: F64) -> Bool { a > b }
 
+// The distance at which a line passes one that starts above it, if it ever does.
 fn overtakes_at(lower: Line, upper: Line, others: [F64], query: Query) -> F64? {
   if lower.slope.value <= upper.slope.value { return none }
+  is_better = lower.worth > upper.worth
   if is_far_above(lower.slope, upper.slope) and is_far_above(upper.base, lower.base) {
-    return passing_distance(lower, upper)
+    lead = upper.base.gap_above(lower.base)
+    return passing_distance(lead, lower.slope.gap_above(upper.slope), is_better)
   }
+
+  // Slopes that only rounding sets apart are parallel. Otherwise the search would chase their
+  // crossing with a weight such as 1e16.
+  rate = scores.difference(lower.slope.value, upper.slope.value)
+  if rate.least <= 0.0 { return none }
 
   // The noise may come from a large value that the two share, so this measures one from the other.
   lead = scores.lead(
@@ -275,16 +283,8 @@ fn overtakes_at(lower: Line, upper: Line, others: [F64], query: Query) -> F64? {
     query.candidates[upper.candidate].values,
     query.candidates[lower.candidate].values,
   )
-  rate = scores.lead([1.0], [lower.slope.value], [upper.slope.value])
 
-  // Slopes that only rounding sets apart are parallel. Otherwise the search would chase their
-  // crossing with a weight such as 1e16.
-  if rate.lowest() <= 0.0 { return none }
-  zero = Score { value: 0.0, noise: 0.0 }
-  passing_distance(
-    Line { ..lower, base: zero, slope: rate },
-    Line { ..upper, base: lead, slope: zero },
-  )
+  passing_distance(lead, rate, is_better)
 }
 
 // Whether the gap is so wide that the margin covers its noise.
@@ -292,17 +292,14 @@ fn is_far_above(high: Score, low: Score) -> Bool {
   (high.value - low.value) * margin > high.noise + low.noise
 }
 
+// Where a line makes up another's `lead`, if it closes on it at this `rate`.
+//
 // Around their crossing two lines are tied. That mustn't draw a weight there, so a better line
 // passes where the tie ends, and a worse one where it begins. Where many lines meet, that puts
 // every loss before every gain, however their crossings are rounded.
-fn passing_distance(lower: Line, upper: Line) -> F64 {
-  (lead, rate) = if lower.worth > upper.worth {
-    (upper.base.highest() - lower.base.lowest(), lower.slope.lowest() - upper.slope.highest())
-  } else {
-    (upper.base.lowest() - lower.base.highest(), lower.slope.highest() - upper.slope.lowest())
-  }
-
-  max(lead, 0.0) / rate
+fn passing_distance(lead: Gap, rate: Gap, is_better: Bool) -> F64 {
+  (behind, speed) = if is_better { (lead.most, rate.least) } else { (lead.least, rate.most) }
+  max(behind, 0.0) / speed
 }
 
 // Distances aren't negative, so their bits are in the same order as they are.

@@ -1,7 +1,8 @@
 // Adds up scores, and ranks by them without trusting differences that are only rounding.
 import ./queries { Candidate }
 
-// Rounding may have moved `value` by as much as `noise`.
+// Rounding may have moved `value` by as much as `noise`, which is an epsilon of the terms' total
+// size for each term.
 pub data Score { value: F64, noise: F64 }
 
 pub fn score(weights: [F64], values: [F64]) -> Score {
@@ -24,15 +25,23 @@ pub fn term(value: F64, term_count: Int) -> Score {
 
 fn noise_of(magnitude: F64, term_count: Int) -> F64 { magnitude * F64(term_count) * F64.epsilon() }
 
-pub fn Score.lowest(self) -> F64 { @value - @noise }
-pub fn Score.highest(self) -> F64 { @value + @noise }
+// The least and the most that one number could be above another, but for rounding.
+pub data Gap { least: F64, most: F64 }
 
-// How much higher the values `a` score than `b` on paper. A value that they share has no part in it
-// or in its noise, and a whole weight times a whole value adds no noise.
-pub fn lead(weights: [F64], a: [F64], b: [F64]) -> Score {
+// This is quick, but a large value that the two share makes it far wider than their `lead`.
+pub fn Score.gap_above(self, lower: Score) -> Gap {
+  Gap {
+    least: (@value - @noise) - (lower.value + lower.noise),
+    most: (@value + @noise) - (lower.value - lower.noise),
+  }
+}
+
+// How much higher the values `a` score than `b` on paper. A value that they share has no part in
+// it, and a whole weight times a whole value is taken to be exact.
+pub fn lead(weights: [F64], a: [F64], b: [F64]) -> Gap {
   require weights.size == a.size, weights.size == b.size
 
-  var whole = i128(0), rest = FineSum {}, magnitude = 0.0
+  var whole = i128(0), rest = FineSum {}, inexact_size = 0.0
   for i, weight in weights {
     if a[i] == b[i] { continue }
     for value in [a[i], -b[i]] {
@@ -40,16 +49,32 @@ pub fn lead(weights: [F64], a: [F64], b: [F64]) -> Score {
         whole += i128(x) * y
       } else {
         rest.add_product(weight, value)
-        magnitude += (weight * value).abs()
+        inexact_size += (weight * value).abs()
       }
     }
   }
 
-  // A weight and a value may each be off by half an epsilon of its size.
-  Score { value: F64(whole) + rest.rounded + rest.lost, noise: magnitude * F64.epsilon() }
+  gap_around(F64(whole) + rest.rounded + rest.lost, inexact_size)
 }
 
-// A sum that adds no noise of its own, since it keeps what rounding takes from it.
+// How much higher one value is than another on paper, by the same rule.
+pub fn difference(a: F64, b: F64) -> Gap {
+  var inexact_size = 0.0
+  for value in [a, b] {
+    if a != b and exact_whole(value) is none { inexact_size += value.abs() }
+  }
+
+  gap_around(a - b, inexact_size)
+}
+
+// `inexact_size` is the total size of the terms that aren't whole. In those, the weight and the
+// value may each be half an epsilon from what was written.
+fn gap_around(middle: F64, inexact_size: F64) -> Gap {
+  doubt = inexact_size * F64.epsilon()
+  Gap { least: middle - doubt, most: middle + doubt }
+}
+
+// A sum that adds no error of its own, since it keeps what rounding takes from it.
 type FineSum { rounded: F64 = 0.0, lost: F64 = 0.0 }
 
 fn FineSum.add_product(edit self, a: F64, b: F64) {
@@ -70,7 +95,7 @@ fn exact_whole(number: F64) -> Int? {
 
 fn are_equal_on_paper(weights: [F64], a: [F64], b: [F64]) -> Bool {
   gap = lead(weights, a, b)
-  gap.value.abs() <= gap.noise
+  gap.least <= 0.0 <= gap.most
 }
 
 // The score of the candidate that's `at` this position in its query.
@@ -127,6 +152,9 @@ fn end_of_same_score<T: Plain>(items: [T], start: Int, scored: fn(T) -> Scored) 
 }
 
 // Scores that are further apart than this can't be equal on paper, so most need no closer look.
+// If two are equal, their exact sums are within their joint noise, and adding up the terms moves
+// them by at most half as much again. So a factor of 1.5 is needed, and 4 leaves room to spare,
+// since the noise is itself rounded.
 fn Score.is_close_above(self, lower: Score) -> Bool {
   @value - lower.value <= 4.0 * (@noise + lower.noise)
 }

@@ -36,7 +36,13 @@ test "a shared value neither makes a tie nor breaks one" {
 test "whole numbers aren't taken to be rounded" {
   expect ranking([[8e15 + 1.0], [8e15 + 2.0]]) == "1 0"
   expect ranking([[2.0, 1.0, 0.0], [1.0, 2.0, 0.5.powi(51)]]) == "1 0"
-  expect lead([20.0, 15.0], [1.7e15 + 1.0, 0.0], [1.7e15, 1.0]) == Score { value: 5.0, noise: 0.0 }
+  expect lead([20.0, 15.0], [1.7e15 + 1.0, 0.0], [1.7e15, 1.0]) == Gap { least: 5.0, most: 5.0 }
+}
+
+test "a difference is the lead that a weight of 1 gives" {
+  values = [0.0, 1.0, -3.0, 0.3, 0.1 + 0.2, 5e-324, 8e15 + 1.0, -8e15, 1e16, 1e100]
+  (a, b) = (each(values), each(values))
+  expect difference(a, b) == lead([1.0], [a], [b])
 }
 
 test "two scores don't tie through a third" {
