@@ -154,18 +154,27 @@ fn has_meeting(weights: [F64], signal: Int, query: Query) -> Bool {
     if not entry.ties_with_next { continue }
     a = query.candidates[entry.at].values
     b = query.candidates[ranked[place + 1].at].values
-
-    // Large values that the two share cancel before anything is rounded.
-    var lead = 0.0
-    for i, weight in weights {
-      if i != signal { lead += weight * (a[i] - b[i]) }
-    }
-
+    lead = rounded_lead(weights, signal, a, b)
     made_up = weights[signal] * (b[signal] - a[signal])
     if (lead - made_up).abs() < margin * made_up.abs() { return true }
   }
 
   false
+}
+
+// How much higher the values `a` score than `b` without this signal. Large values that the two
+// share cancel before anything is rounded.
+//
+// `scores.lead` won't do here, since it doesn't round its terms, and so keeps the error in a weight
+// such as 0.1. Where large terms cancel, as 0.1 * 3e9 and 0.3 * 1e9 do, that's more than the
+// margin. And its whole Gap would take in the ties that only rounding makes.
+fn rounded_lead(weights: [F64], signal: Int, a: [F64], b: [F64]) -> F64 {
+  var lead = 0.0
+  for i, weight in weights {
+    if i != signal { lead += weight * (a[i] - b[i]) }
+  }
+
+  lead
 }
 
 // Returns the lines as they rank just past zero, with ties as in ranking.top. `others` are the

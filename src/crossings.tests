@@ -57,6 +57,18 @@ test "a meeting whose tie changes the quality is kept, though no decimal falls o
   expect changes.map(change => change.at.to_fixed(9)) == ["0.866666667", "0.866666667"]
 }
 
+test "where large terms cancel, a meeting is still told from a tie that rounding makes" {
+  // On paper the first leads by 1, so they meet when the last weight is 1.
+  pair = query("q", [(0, [3e9 + 10.0, 0.0, 0.0]), (1, [0.0, 1e9, 1.0])])
+  weight = each(1.0, 1.00000005)
+  expect ranking.best_first([0.1, 0.3, weight], pair)[0].ties_with_next
+  expect has_meeting([0.1, 0.3, weight], 2, pair) == (weight == 1.0)
+
+  // Neither the ends nor the middle of `scores.lead` would tell.
+  gap = scores.lead([0.1, 0.3, 0.0], pair.candidates[0].values, pair.candidates[1].values)
+  expect gap.least < weight < gap.most and ((gap.least + gap.most) / 2.0 - weight).abs() > margin
+}
+
 test "the profile gives the quality that ranking afresh does" (
   rows: SmallRows,
   start: [SmallValue; 3],
