@@ -8,6 +8,7 @@ import ./src/ascent
 import ./src/checks
 import ./src/cross_validation
 import ./src/estimate
+import ./src/fitting
 import ./src/folds
 import ./src/formula
 import ./src/holdout
@@ -243,19 +244,9 @@ pub fn tune(signals: [Signal], queries: [Query], options: Options = Options {}) 
   }
 
   // A fold's weights keep the limits, and come from the other folds' queries alone.
-  claim if succeeds and result.cross_validation is some(found) {
-    every fold in found.folds { ascent.keeps_limits(signals, fold.formula.weights) }
-  }
-
   claim if succeeds and holdout.split(queries, options.holdout, options.seed) returns divided {
     if result.cross_validation is some(found) {
-      every fold in found.folds {
-        alone = ascent.ascend(signals, fold.others(divided.training), options)
-        left = shortening.shorten(signals, alone.weights, fold.others(divided.training), options)
-        identical(fold.formula.weights, left.weights)
-          and fold.converged == alone.converged
-          and (if options.drop_allowance is none { identical(fold.formula.weights, alone.weights) })
-      }
+      every fold in found.folds { fold.is_fitted_to_others(signals, divided.training, options) }
     }
   }
 
@@ -289,12 +280,10 @@ pub fn tune(signals: [Signal], queries: [Query], options: Options = Options {}) 
     none
   }
 
-  tuned = ascent.ascend(signals, sides.training, options)
-  shortened = shortening.shorten(signals, tuned.weights, sides.training, options)
-
+  fitted = fitting.fit(signals, sides.training, options)
   comparison = Comparison {
     start: ascent.starts(signals),
-    final: shortened.weights,
+    final: fitted.formula.weights,
     cutoff: options.cutoff,
   }
 
@@ -311,15 +300,15 @@ pub fn tune(signals: [Signal], queries: [Query], options: Options = Options {}) 
 
   Report {
     start: Formula { names, weights: comparison.start },
-    formula: Formula { names, weights: shortened.weights },
+    formula: fitted.formula,
     training,
     held_out,
     suffered,
     skipped: queries.filter_map(query => if query.is_informative() { none } else { query.id }),
-    steps: tuned.steps,
-    converged: tuned.converged,
-    drops: shortened.drops,
-    undone: shortened.undone,
+    steps: fitted.steps,
+    converged: fitted.converged,
+    drops: fitted.drops,
+    undone: fitted.undone,
     cross_validation: validated,
   }
 }

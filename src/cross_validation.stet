@@ -1,6 +1,7 @@
 // Measures each training query with weights that were tuned without it.
 import ./ascent
 import ./estimate { Estimate }
+import ./fitting
 import ./folds { Division }
 import ./formula { Formula }
 import ./means { Quality }
@@ -8,7 +9,6 @@ import ./ndcg
 import ./options { Options }
 import ./queries { Query }
 import ./ranking { Cutoff }
-import ./shortening
 import ./signals { Signal }
 
 // The ids of a fold's queries, in the order that the queries were given, and what tuning on the
@@ -78,6 +78,18 @@ pub spec fn Fold.others(self, training: [Query]) -> [Query] {
   training.filter(query => not @queries.has(query.id))
 }
 
+// A fold's formula keeps the limits, and comes from the other folds' queries alone.
+pub spec fn Fold.is_fitted_to_others(
+  self,
+  signals: [Signal],
+  training: [Query],
+  options: Options,
+) -> Bool {
+  not @others(training).is_empty()
+    and ascent.keeps_limits(signals, @formula.weights)
+    and fitting.is_fitted(@formula.weights, @converged, signals, @others(training), options)
+}
+
 pub fn cross_validate(
   signals: [Signal],
   training: [Query],
@@ -87,23 +99,7 @@ pub fn cross_validate(
   claim result.folds.size == division.count
   claim result.divides(training)
   claim every outcome in result.outcomes { division.by_id.get(outcome.query) == outcome.fold }
-  claim every fold in result.folds { not fold.others(training).is_empty() }
-  claim every fold in result.folds { ascent.keeps_limits(signals, fold.formula.weights) }
-  claim every fold in result.folds {
-    alone = ascent.ascend(signals, fold.others(training), options)
-    left = shortening.shorten(signals, alone.weights, fold.others(training), options)
-    identical(fold.formula.weights, left.weights) and fold.converged == alone.converged
-  }
-
-  claim if options.drop_allowance is none {
-    every fold in result.folds {
-      identical(
-        fold.formula.weights,
-        ascent.ascend(signals, fold.others(training), options).weights,
-      )
-    }
-  }
-
+  claim every fold in result.folds { fold.is_fitted_to_others(signals, training, options) }
   claim every i, query in training {
     outcome = result.outcomes[i]
     outcome.before == ndcg.quality(ascent.starts(signals), query, options.cutoff)
@@ -114,7 +110,7 @@ pub fn cross_validate(
   claim result.has_true_means(ascent.starts(signals), training, options.cutoff)
   claim result.lists_exactly_its_losses()
 
-  tuned =
+  fitted =
     List.filled_by(division.count, i => tune_fold(signals, training, division, i + 1, options))
 
   start = ascent.starts(signals)
@@ -124,23 +120,23 @@ pub fn cross_validate(
       query: query.id,
       fold,
       before: ndcg.quality(start, query, options.cutoff),
-      after: ndcg.quality(tuned[fold - 1].formula.weights, query, options.cutoff),
+      after: ndcg.quality(fitted[fold - 1].formula.weights, query, options.cutoff),
     }
   })
 
   points_after = List.filled_by(training.size, i => {
-    i128(ndcg.points(tuned[outcomes[i].fold - 1].formula.weights, training[i], options.cutoff))
+    i128(ndcg.points(fitted[outcomes[i].fold - 1].formula.weights, training[i], options.cutoff))
   })
 
   var suffered = outcomes.filter(outcome => outcome.after < outcome.before)
   suffered.sort_by_int(outcome => outcome.change())
 
   weights = List.filled_by(signals.size, i => {
-    range_of(signals[i].name, tuned.map(fold => fold.formula.weights[i]))
+    range_of(signals[i].name, fitted.map(fold => fold.formula.weights[i]))
   })
 
   CrossValidation {
-    folds: tuned,
+    folds: fitted,
     before: ndcg.mean_quality(start, training, options.cutoff),
     after: means.mean(points_after.sum(), training.size),
     outcomes,
@@ -167,34 +163,16 @@ fn tune_fold(
     any query in training { query.id == id }
   }
 
-  claim not result.others(training).is_empty()
-  claim ascent.keeps_limits(signals, result.formula.weights)
-  claim identical(
-    result.formula.weights,
-    shortening.shorten(
-      signals,
-      ascent.ascend(signals, result.others(training), options).weights,
-      result.others(training),
-      options,
-    ).weights,
-  ) and result.converged == ascent.ascend(signals, result.others(training), options).converged
-
-  claim if options.drop_allowance is none {
-    identical(
-      result.formula.weights,
-      ascent.ascend(signals, result.others(training), options).weights,
-    )
-  }
+  claim result.is_fitted_to_others(signals, training, options)
 
   others = training.filter(query => division.fold_of(query) != fold)
-  tuned = ascent.ascend(signals, others, options)
-  shortened = shortening.shorten(signals, tuned.weights, others, options)
+  fitted = fitting.fit(signals, others, options)
   Fold {
     queries: training.filter_map(query => {
       if division.fold_of(query) == fold { query.id } else { none }
     }),
-    formula: Formula { names: signals.map(signal => signal.name), weights: shortened.weights },
-    converged: tuned.converged,
+    formula: fitted.formula,
+    converged: fitted.converged,
   }
 }
 
