@@ -13,8 +13,8 @@ import ./src/folds
 import ./src/formula
 import ./src/holdout
 import ./src/means
-import ./src/ndcg
 import ./src/options
+import ./src/promises
 import ./src/queries
 import ./src/ranking
 import ./src/readable
@@ -61,212 +61,61 @@ pub type Place = checks.Place
 // it cross-validates too. The same arguments always give the same report.
 pub fn tune(signals: [Signal], queries: [Query], options: Options = Options {}) -> Report
     fails Problem {
+  // The two sides, and the weights before any drops. src/promises.stet spells out each promise.
+  spec divided = holdout.split(queries, options.holdout, options.seed)
+  spec trained = divided.training
+  spec tuned = ascent.ascend(signals, trained, options).weights
+  spec cutoff = options.cutoff
+
   // Bad input is refused, and good input is accepted if it can be divided.
-  claim succeeds
-    == (checks.are_good_signals(signals)
-      and checks.are_good_queries(queries, signals.size)
-      and holdout.split(queries, options.holdout, options.seed) returns divided
-      and (if options.folds is some(asked) {
-        folds.divide(queries, divided.training, asked, options.seed) succeeds
-      }))
+  claim succeeds == promises.is_acceptable(signals, queries, options)
 
-  // The limits are kept.
-  claim if succeeds { ascent.keeps_limits(signals, result.formula.weights) }
-
-  // Training quality doesn't fall, either as it's reported or when it's measured afresh. Here and
-  // below, means that are within 10 points, which is 1e-14, count as equal.
-  claim if succeeds { result.training.after >= result.training.before }
-  claim if succeeds and holdout.split(queries, options.holdout, options.seed) returns divided {
-    ndcg.total_points(result.formula.weights, divided.training, options.cutoff)
-      >= ndcg.total_points(ascent.starts(signals), divided.training, options.cutoff)
-        - 10 * divided.training.size
-  }
-
-  // Tuning only moves weights if that really raises training quality.
-  claim if succeeds and holdout.split(queries, options.holdout, options.seed) returns divided {
-    reached = ascent.ascend(signals, divided.training, options)
-    (result.steps.is_empty() and identical(reached.weights, result.start.weights))
-      or ndcg.total_points(reached.weights, divided.training, options.cutoff)
-        > ndcg.total_points(result.start.weights, divided.training, options.cutoff)
-          + 10 * divided.training.size
-  }
-
-  // No query is on both sides, and the weights come from the training side alone.
-  claim if succeeds and result.held_out is some(evaluation) {
-    every trained in result.training.outcomes {
-      every evaluated in evaluation.outcomes { trained.query != evaluated.query }
-    }
-  }
-
-  claim if succeeds and holdout.split(queries, options.holdout, options.seed) returns divided {
-    reached = ascent.ascend(signals, divided.training, options)
-    left = shortening.shorten(signals, reached.weights, divided.training, options)
-    identical(result.formula.weights, left.weights)
-      and identical(result.drops, left.drops)
-      and identical(result.undone, left.undone)
-      and identical(result.steps, reached.steps)
-  }
-
-  // It has only converged if the search finds nothing more for any weight, before the drops.
-  claim if succeeds and holdout.split(queries, options.holdout, options.seed) returns divided {
-    if result.converged {
-      reached = ascent.ascend(signals, divided.training, options)
-      ascent.are_settled(signals.size, signals, reached.weights, divided.training, options)
-    }
-  }
-
-  // Without an allowance, the formula is the one that tuning reached.
-  claim if succeeds and holdout.split(queries, options.holdout, options.seed) returns divided {
-    if options.drop_allowance is none {
-      result.drops.is_empty()
-        and identical(
-          result.formula.weights,
-          ascent.ascend(signals, divided.training, options).weights,
-        )
-    }
-  }
-
-  // Dropping costs no more than the allowance, and only changes the weights that it lists.
-  claim if succeeds and holdout.split(queries, options.holdout, options.seed) returns divided {
-    if options.drop_allowance is some(allowed) {
-      reached = ascent.ascend(signals, divided.training, options)
-      ndcg.total_points(reached.weights, divided.training, options.cutoff)
-          - ndcg.total_points(result.formula.weights, divided.training, options.cutoff)
-        <= (allowed.units * 1_000_000 + 10) * divided.training.size
-    }
-  }
-
-  claim if succeeds and holdout.split(queries, options.holdout, options.seed) returns divided {
-    reached = ascent.ascend(signals, divided.training, options)
-    shortening.lists_exactly_its_drops(
-      signals, reached.weights, result.formula.weights, result.drops,
-    )
-  }
-
-  claim if succeeds and result.drops.last() is some(last) { last.quality == result.training.after }
-
-  // The queries that are named are held out, and no others.
-  claim if succeeds and options.holdout is :named(ids) {
-    (every trained in result.training.outcomes { not ids.has(trained.query) })
-      and (every evaluated in result.evaluated() { ids.has(evaluated.query) })
-  }
-
-  // Whoever names a query to hold out gets held-out results, or else a refusal.
-  claim if succeeds and options.holdout is :named(ids) {
-    (result.held_out is none) == ids.is_empty()
-  }
-
-  // Each side's results are for that side's queries, in order.
-  claim if succeeds and holdout.split(queries, options.holdout, options.seed) returns divided {
-    results.are_for(result.training.outcomes, divided.training)
-      and results.are_for(result.evaluated(), divided.held_out)
-      and (result.held_out is none) == divided.held_out.is_empty()
-  }
-
-  // A query's quality is that of its own candidates under the two formulas.
+  // Training quality never ends below that of the starting weights, and the limits are kept.
   claim if succeeds {
     identical(result.start.weights, signals.map(signal => signal.start))
   }
 
-  claim if succeeds {
-    every query in queries {
-      every outcome in result.training.outcomes + result.evaluated() {
-        if outcome.query == query.id {
-          outcome.before == ndcg.quality(result.start.weights, query, options.cutoff)
-            and outcome.after == ndcg.quality(result.formula.weights, query, options.cutoff)
-        }
-      }
-    }
+  claim if succeeds { promises.quality_never_falls(result, trained, cutoff) }
+
+  claim if succeeds { ascent.keeps_limits(signals, result.formula.weights) }
+
+  // No query is on both sides, and the formula comes from the training side alone.
+  claim if succeeds { promises.keeps_sides_apart(result) }
+  claim if succeeds and options.holdout is :named(ids) { promises.holds_out_just(result, ids) }
+  claim if succeeds { promises.is_fitted_to(result, signals, trained, options) }
+
+  // Weights only move if that raises quality, and it has only converged if no move is left to find.
+  claim if succeeds { promises.moves_only_to_gain(result, tuned, trained, cutoff) }
+
+  claim if succeeds and result.converged {
+    ascent.are_settled(signals.size, signals, tuned, trained, options)
   }
 
-  claim if succeeds and holdout.split(queries, options.holdout, options.seed) returns divided {
-    (start, final) = (result.start.weights, result.formula.weights)
-    result.training.before == ndcg.mean_quality(start, divided.training, options.cutoff)
-      and result.training.after == ndcg.mean_quality(final, divided.training, options.cutoff)
-      and (if result.held_out is some(evaluation) {
-        evaluation.before == ndcg.mean_quality(start, divided.held_out, options.cutoff)
-          and evaluation.after == ndcg.mean_quality(final, divided.held_out, options.cutoff)
-      })
-  }
+  // Each query is skipped, or is reported on its own side with its own quality.
+  claim if succeeds { promises.reports_each_side(result, divided) }
+  claim if succeeds { promises.skips_just_the_uninformative(result, queries) }
+  claim if succeeds { promises.has_true_outcomes(result, queries, cutoff) }
+  claim if succeeds { promises.has_true_means(result, divided, cutoff) }
 
-  // The queries that suffered are exactly those whose quality fell.
+  // The queries that suffered are exactly those whose quality fell, each with its top candidates.
   claim if succeeds { result.lists_exactly_its_losses() }
-  claim if succeeds {
-    every query in queries {
-      if query.is_informative() {
-        (any setback in result.suffered { setback.query == query.id })
-          == (ndcg.quality(result.formula.weights, query, options.cutoff)
-            < ndcg.quality(result.start.weights, query, options.cutoff))
-      }
-    }
-  }
+  claim if succeeds { promises.lists_just_what_fell(result, queries, cutoff) }
 
-  // Each is listed with its own top candidates.
-  claim if succeeds {
-    every setback in result.suffered {
-      any query in queries {
-        query.id == setback.query
-          and identical(
-            setback.top_before,
-            results.top_candidates(result.start.weights, query, options.cutoff),
-          )
-          and identical(
-            setback.top_after,
-            results.top_candidates(result.formula.weights, query, options.cutoff),
-          )
-      }
-    }
-  }
+  claim if succeeds { promises.lists_own_candidates(result, queries, cutoff) }
 
-  // A query is skipped exactly if its candidates don't differ in grade.
-  claim if succeeds {
-    every query in queries { result.skipped.has(query.id) != query.is_informative() }
-  }
+  // Dropping costs no more than the allowance, and only changes the weights that it lists.
+  claim if succeeds { promises.keeps_allowance(result, tuned, trained, options) }
+  claim if succeeds { promises.has_true_drops(result, signals, tuned) }
 
-  // It cross-validates just when it's asked to, and in the folds that were asked for.
+  // It cross-validates just as it's asked to, and measures each query by the other folds' formula.
   claim if succeeds { (result.cross_validation is none) == (options.folds is none) }
-  claim if succeeds
-      and result.cross_validation is some(found)
-      and options.folds is some(:count(count)) {
-    found.folds.size == count
-  }
-
-  claim if succeeds
-      and result.cross_validation is some(found)
-      and options.folds is some(:listed(lists)) {
-    found.folds.size == lists.size
-      and every outcome in found.outcomes { lists[outcome.fold - 1].has(outcome.query) }
-  }
-
-  // The folds divide the training side, so no held-out or skipped query is in one.
-  claim if succeeds and holdout.split(queries, options.holdout, options.seed) returns divided {
-    if result.cross_validation is some(found) { found.divides(divided.training) }
-  }
-
-  // A fold's weights keep the limits, and come from the other folds' queries alone.
-  claim if succeeds and holdout.split(queries, options.holdout, options.seed) returns divided {
-    if result.cross_validation is some(found) {
-      every fold in found.folds { fold.is_fitted_to_others(signals, divided.training, options) }
-    }
-  }
-
-  // Each training query is measured with the starting weights, and with those of its own fold.
-  claim if succeeds and holdout.split(queries, options.holdout, options.seed) returns divided {
-    if result.cross_validation is some(found) {
-      every i, query in divided.training {
-        outcome = found.outcomes[i]
-        outcome.before == ndcg.quality(result.start.weights, query, options.cutoff)
-          and outcome.after
-            == ndcg.quality(found.folds[outcome.fold - 1].formula.weights, query, options.cutoff)
-      }
-    }
-  }
-
-  claim if succeeds and holdout.split(queries, options.holdout, options.seed) returns divided {
-    if result.cross_validation is some(found) {
-      found.has_true_means(result.start.weights, divided.training, options.cutoff)
-        and found.lists_exactly_its_losses()
-    }
+  claim if succeeds and result.cross_validation is some(found) and options.folds is some(asked) {
+    found.divides(trained)
+      and promises.has_folds_as_asked(found, asked)
+      and (every fold in found.folds { fold.is_fitted_to_others(signals, trained, options) })
+      and found.has_true_outcomes(result.start.weights, trained, cutoff)
+      and found.has_true_means(result.start.weights, trained, cutoff)
+      and found.lists_exactly_its_losses()
   }
 
   names = signals.map(signal => signal.name)

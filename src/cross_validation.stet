@@ -58,6 +58,20 @@ pub spec fn CrossValidation.lists_exactly_its_losses(self) -> Bool {
   }) and every loss in @suffered { loss.after < loss.before and @outcomes.has(loss) }
 }
 
+// Each training query is measured with the starting weights, and with those of its own fold.
+pub spec fn CrossValidation.has_true_outcomes(
+  self,
+  start: [F64],
+  training: [Query],
+  cutoff: Cutoff,
+) -> Bool {
+  every i, query in training {
+    outcome = @outcomes[i]
+    outcome.before == ndcg.quality(start, query, cutoff)
+      and outcome.after == ndcg.quality(@folds[outcome.fold - 1].formula.weights, query, cutoff)
+  }
+}
+
 // The means are taken before each query's quality is rounded.
 pub spec fn CrossValidation.has_true_means(
   self,
@@ -100,13 +114,7 @@ pub fn cross_validate(
   claim result.divides(training)
   claim every outcome in result.outcomes { division.by_id.get(outcome.query) == outcome.fold }
   claim every fold in result.folds { fold.is_fitted_to_others(signals, training, options) }
-  claim every i, query in training {
-    outcome = result.outcomes[i]
-    outcome.before == ndcg.quality(ascent.starts(signals), query, options.cutoff)
-      and outcome.after
-        == ndcg.quality(result.folds[outcome.fold - 1].formula.weights, query, options.cutoff)
-  }
-
+  claim result.has_true_outcomes(ascent.starts(signals), training, options.cutoff)
   claim result.has_true_means(ascent.starts(signals), training, options.cutoff)
   claim result.lists_exactly_its_losses()
 

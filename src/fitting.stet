@@ -31,6 +31,8 @@ pub spec fn is_fitted(
 }
 
 pub fn fit(signals: [Signal], training: [Query], options: Options) -> Fit {
+  claim is_fitted(result.formula.weights, result.converged, signals, training, options)
+
   tuned = ascent.ascend(signals, training, options)
   shortened = shortening.shorten(signals, tuned.weights, training, options)
   Fit {
