@@ -58,6 +58,8 @@
   refused for too few queries.
 
 ### Drops
+- The next drop is the one that leaves the highest mean training quality, and of equals the one
+  declared last. A weight that's already zero isn't dropped.
 - The allowance counts from the quality that tuning reached, so a drop that raises quality leaves
   more for later ones. `min_gain` has no say in a drop.
 - A drop that dips below the starting weights' quality stands if later ones make that up, as when two
@@ -65,10 +67,13 @@
 - Every signal can be dropped if none is frozen, which leaves the formula "0".
 
 ### Cross-validation
-- Folds are dealt in turn, in the order of a hash of each training id and the seed. So the first folds
-  are the larger ones, and adding a query may move many others.
+- Folds are dealt in turn, in the order of a hash of each training id and the seed. So their sizes
+  differ by one at most, the first are the larger ones, and adding a query may move many others.
 - A fold's ids are its training queries, in the order that the queries were given, whatever order its
-  list had. Equal cross-validated losses are in that order too.
+  list had. The outcomes, and equal cross-validated losses, are in that order too.
+- After its other refusals, `tune` fails with the first of these that applies: `:too_few_folds` for
+  fewer than two, `:too_many_folds`, `:unknown_query_in_fold(id)`, `:query_listed_twice(id)`,
+  `:query_in_no_fold(id)`, and `:empty_fold(fold)` for a list with no training query.
 - Only a number of folds is refused for being above the number of training queries. With too many
   lists, the refusal names a query that's listed twice or a list with no training query.
 - A training query that's twice in one list is listed twice. A held-out or skipped one may be listed
@@ -78,3 +83,12 @@
 - The gain and each end of its interval are rounded to the nearest billionth, and the verdict goes by
   those numbers. The means before and after are taken before any rounding, as a side's are, while the
   gain comes from each query's rounded qualities. So it can be two billionths from their difference.
+
+### The printed page
+- A formula puts a name in parentheses if it has any of `+ - * / % ^ < > =`. Nothing else on the page
+  does.
+- "=" joins the tied grades of a query that got worse, as in "3 0=1", and ends the list if the tie goes
+  on below the cutoff.
+- Under the table of weights, the drops read "Dropped: c." and the undone ones "Kept, to rank no worse
+  than the start: b, a."
+- The page lists the ten largest cross-validated losses, and counts any others.

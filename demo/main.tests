@@ -9,7 +9,7 @@ test "the demo shows that preferring quick recipes hurts sourdough" {
   expect page.contains("\"sourdough\" led with Country loaf, and now leads with Discard crackers.")
 }
 
-test "cross-validating the demo's searches prints what the README shows" {
+test "cross-validating the demo's searches is unclear, as the README says" {
   options = Options { holdout: :percent(0), folds: :count(5) }
   expect "{rankweights.tune(signals, graded_searches(), options)}" == """
     score = 1 * text_match + 15 * stars - 0.007 * minutes
@@ -43,7 +43,7 @@ test "cross-validating the demo's searches prints what the README shows" {
     """
 }
 
-test "dropping from the demo's formula prints what the README shows" {
+test "dropping from the demo's formula loses minutes, and hurts cookies" {
   options = Options { holdout: :percent(0), drop_allowance: 0.04 }
   expect "{rankweights.tune(signals, graded_searches(), options)}" == """
     score = 1 * text_match + 15 * stars
