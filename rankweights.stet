@@ -137,6 +137,8 @@ pub fn tune(signals: [Signal], queries: [Query], options: Options = Options {}) 
   }
 
   training = comparison.results(sides.training)
+  prove training.after >= training.before
+
   held_out = if sides.held_out.is_empty() { none } else { comparison.results(sides.held_out) }
   var suffered = comparison.setbacks(:training, sides.training, training.outcomes)
   if held_out is some(held) {
